@@ -1,0 +1,14 @@
+# Notes
+
+## Open questions about the spec
+- **Does the frame count include frame zero?** We take it that it doesn't. A fade over N frames has frames 0 to N, so it lasts N ticks and a count of 1 is a cut. A count of 0 is refused, since frame zero would have to be both the start and the target.
+- **What does an entry that isn't in the fade show on the final frame?** The spec says both that every entry lands on its target and that such an entry keeps its start value. We take it that it keeps its start value, and that its target is ignored.
+- **What happens when a curve turns back, as a bounce does?** Channels may only move toward their targets, so the fade holds still until the curve passes its earlier peak. One early spike therefore finishes the fade early.
+
+## Rules that must always hold
+1. On frame zero, every entry is its start color.
+2. On the final frame, every entry in the fade is exactly its target color, whatever the curve returns.
+3. No channel ever moves away from its target or passes it, whatever the curve returns.
+4. An entry that isn't in the fade keeps its start color on every frame.
+5. A well-behaved curve is followed: each channel is as far along as the curve says, to the nearest whole value.
+6. A fade that makes sense is always planned, and one that doesn't is refused with the reason.

@@ -1,0 +1,2 @@
+# palette_fade
+Plans fades for indexed-color palettes, frame by frame, in fixed point.
