@@ -1,0 +1,24 @@
+// A palette entry's value, as three channels.
+import ./fixed { Fraction }
+
+pub data Color { red: u8, green: u8, blue: u8 }
+
+// A color written as a number such as 0xff8000, whose bytes are its red, green and blue.
+pub type Rgb = Int where 0 <= it <= 0xff_ffff
+
+pub fn Color.rgb(packed: Rgb) -> Color {
+  Color { red: u8(packed >> 16), green: u8((packed >> 8) & 0xff), blue: u8(packed & 0xff) }
+}
+
+pub Color is Shown {
+  fn text(self) -> Text { "#{@red.hex(2)}{@green.hex(2)}{@blue.hex(2)}" }
+}
+
+// Returns the color that's a fraction of the way to the target, channel by channel.
+pub fn Color.toward(self, target: Color, fraction: Fraction) -> Color {
+  Color {
+    red: fixed.blend(@red, target.red, fraction),
+    green: fixed.blend(@green, target.green, fraction),
+    blue: fixed.blend(@blue, target.blue, fraction),
+  }
+}
