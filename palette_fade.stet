@@ -61,3 +61,123 @@ pub spec fn Fade.is_valid(self) -> Bool {
     and 1 <= @frame_count <= max_frame_count
     and every entry in @entries { 0 <= entry < @start.size }
 }
+
+pub data Frame {
+  // What the curve returned. It isn't asked about the first or the final frame, so those have 0
+  // and `one`.
+  requested: Int,
+
+  // How far the fade has gone. This differs from `requested` where the curve had to be corrected.
+  fraction: Fraction,
+
+  // Every entry's color, ready to be copied in.
+  palette: List<Color>,
+}
+
+// A fade's frames, from frame zero to the final one. These claims are on the type, and not on
+// `Fade.plan`, so that they hold of every Plan, whichever curve it came from.
+pub type Plan { pub readonly fade: Fade, pub readonly frames: List<Frame> }
+  claim @fade.is_valid() and @frames.size == @fade.frame_count + 1
+  claim every frame in @frames { frame.palette.size == @fade.start.size }
+
+  // Frame zero is the start palette.
+  claim @frames[0].palette == @fade.start
+
+  // Every entry in the fade lands exactly on its target.
+  claim every entry in @fade.entries {
+    @frames[@fade.frame_count].palette[entry] == @fade.target[entry]
+  }
+
+  // No channel turns back, or passes its target.
+  claim every number in 1..@frames.size {
+    every entry, target in @fade.target {
+      is_on_the_way(@frames[number].palette[entry], @frames[number - 1].palette[entry], target)
+    }
+  }
+
+  // The other entries never change.
+  claim every frame in @frames {
+    every entry, start in @fade.start { @fade.entries.has(entry) or frame.palette[entry] == start }
+  }
+
+// Works out every frame of the fade.
+//
+// The curve is given the progress through the fade, and returns how far the colors should have
+// moved, from 0 to `one`. It's called once for each frame between the first and the final one, in
+// order. It may return anything: the fade holds still while the curve is below its earlier peak or
+// below 0, and a value above `one` counts as `one`.
+pub fn Fade.plan(self, curve: readonly fn(Fraction) -> Int) -> Plan fails Problem {
+  claim succeeds == @is_valid()
+  claim if succeeds { result.fade == self }
+
+  @check()
+  requests = List.filled_by(@frame_count + 1, number => {
+    if number == 0 { return 0 }
+    if number == @frame_count { return one }
+    curve(number * one / @frame_count)
+  })
+
+  @follow(requests)
+}
+
+// Makes the plan from the fraction that's requested for each frame.
+fn Fade.follow(self, requests: [Int]) -> Plan {
+  proved require @is_valid() and requests.size == @frame_count + 1
+  proved require requests[0] == 0 and requests[@frame_count] == one
+
+  var frames = List<Frame>(), fraction: Fraction = 0
+  for number, requested in requests {
+    invariant frames.size == number and fraction == fraction_before(frames, number)
+    invariant every done, frame in frames { frame.requested == requests[done] }
+    invariant follows_requests(frames)
+    invariant every frame in frames { @shows(frame.palette, frame.fraction) }
+
+    fraction = requested.clamp(fraction, one)
+    frames.push(Frame { requested, fraction, palette: @palette_at(fraction) })
+  }
+
+  Plan { fade: self, frames }
+}
+
+// Each frame is worked out from the start palette, so rounding errors don't add up.
+fn Fade.palette_at(self, fraction: Fraction) -> List<Color> {
+  proved require @is_valid()
+  claim @shows(result, fraction)
+
+  var palette = @start
+  for at, entry in @entries {
+    invariant Fade { ..self, entries: @entries[..at] }.shows(palette, fraction)
+
+    palette[entry] = @start[entry].toward(@target[entry], fraction)
+  }
+
+  palette
+}
+
+// Whether a palette is the one for a fraction of the way through the fade.
+spec fn Fade.shows(self, palette: [Color], fraction: Fraction) -> Bool {
+  palette.size == @start.size == @target.size and every entry, start in @start {
+    palette[entry]
+      == if @entries.has(entry) { start.toward(@target[entry], fraction) } else { start }
+  }
+}
+
+// Whether each frame goes as far as was requested, short of turning back or passing the end.
+spec fn follows_requests(frames: [Frame]) -> Bool {
+  every number, frame in frames {
+    frame.fraction == min(max(frame.requested, fraction_before(frames, number)), one)
+  }
+}
+
+spec fn fraction_before(frames: [Frame], number: Int) -> Int {
+  if 1 <= number <= frames.size { frames[number - 1].fraction } else { 0 }
+}
+
+// Whether each channel of a color lies between the previous color's and the target's.
+pub spec fn is_on_the_way(next: Color, previous: Color, target: Color) -> Bool {
+  is_between(next.red, previous.red, target.red)
+    and is_between(next.green, previous.green, target.green)
+    and is_between(next.blue, previous.blue, target.blue)
+}
+
+spec fn is_between(value: Int, a: Int, b: Int) -> Bool { a <= value <= b or b <= value <= a }

@@ -27,3 +27,62 @@ test "a problem says what to change" {
   expect "{Problem.bad_frame_count(0)}"
     == "the frame count is 0, but has to be from 1 to 140737488355327"
 }
+
+fn reds(plan: Plan) -> List<u8> { plan.frames.map(frame => frame.palette[0].red) }
+
+// Fades from black to white, with a curve that returns these values for the frames in between.
+fn plan_through(values: [Int]) -> Plan {
+  count = values.size + 1
+  black_to_white(count).plan(progress => values[(progress * count).ceil_div(one) - 1])
+}
+
+test "a steady curve takes even steps" {
+  expect reds(black_to_white(5).plan(progress => progress)) == [0, 51, 102, 153, 204, 255]
+}
+
+test "a fade over one frame is a cut, and doesn't ask the curve" {
+  expect reds(black_to_white(1).plan(_ => panic("the curve was called"))) == [0, 255]
+}
+
+test "a curve that never gets there still lands" {
+  stuck = each(0, -1, Int.min_value())
+  expect reds(black_to_white(3).plan(_ => stuck)) == [0, 0, 0, 255]
+}
+
+test "a curve that's past the end still starts at the start, and doesn't overshoot" {
+  beyond = each(one, one + 1, Int.max_value())
+  expect reds(black_to_white(3).plan(_ => beyond)) == [0, 255, 255, 255]
+}
+
+test "the fade holds still until a curve that turned back passes its peak" {
+  plan = plan_through([one / 2, one / 4, -one, one * 3 / 4])
+  expect reds(plan) == [0, 128, 128, 128, 191, 255]
+  expect plan.frames.map(frame => frame.requested) == [0, 32768, 16384, -65536, 49152, 65536]
+  expect plan.frames.map(frame => frame.fraction) == [0, 32768, 32768, 32768, 49152, 65536]
+}
+
+test "only the listed entries move, in whatever order and however often they're listed" {
+  fade = Fade {
+    start: [black, black, white],
+    target: [white, white, black],
+    frame_count: 2,
+    entries: [2, 0, 2],
+  }
+
+  expect fade.plan(progress => progress).frames.map(frame => frame.palette) == [
+    [black, black, white],
+    [Color.rgb(0x808080), black, Color.rgb(0x7f7f7f)],
+    [white, black, black],
+  ]
+}
+
+test "a fade with no entries, or no colors, has all its frames" {
+  expect reds(Fade { ..black_to_white(2), entries: [] }.plan(progress => progress)) == [0, 0, 0]
+  empty = Fade { start: [], target: [], frame_count: 2, entries: [] }
+  expect empty.plan(progress => progress).frames.map(frame => frame.palette.size) == [0, 0, 0]
+}
+
+test "a fade that's refused doesn't ask the curve" {
+  fade = Fade { ..black_to_white(4), entries: [1] }
+  expect fade.plan(_ => panic("the curve was called")) fails :no_such_entry(1)
+}
