@@ -22,3 +22,10 @@ pub fn Color.toward(self, target: Color, fraction: Fraction) -> Color {
     blue: fixed.blend(@blue, target.blue, fraction),
   }
 }
+
+// Whether each channel is within half a unit of the point that's a fraction of the way along.
+pub spec fn is_nearest(shown: Color, start: Color, target: Color, fraction: Int) -> Bool {
+  fixed.is_nearest(shown.red, start.red, target.red, fraction)
+    and fixed.is_nearest(shown.green, start.green, target.green, fraction)
+    and fixed.is_nearest(shown.blue, start.blue, target.blue, fraction)
+}

@@ -100,6 +100,19 @@ pub type Plan { pub readonly fade: Fade, pub readonly frames: List<Frame> }
     every entry, start in @fade.start { @fade.entries.has(entry) or frame.palette[entry] == start }
   }
 
+  // The curve is obeyed as far as those rules allow, to the nearest value of each channel.
+  claim follows_requests(@frames)
+  claim every frame in @frames {
+    every entry in @fade.entries {
+      color.is_nearest(
+        frame.palette[entry],
+        @fade.start[entry],
+        @fade.target[entry],
+        frame.fraction,
+      )
+    }
+  }
+
 // Works out every frame of the fade.
 //
 // The curve is given the progress through the fade, and returns how far the colors should have
@@ -109,6 +122,11 @@ pub type Plan { pub readonly fade: Fade, pub readonly frames: List<Frame> }
 pub fn Fade.plan(self, curve: readonly fn(Fraction) -> Int) -> Plan fails Problem {
   claim succeeds == @is_valid()
   claim if succeeds { result.fade == self }
+  claim if succeeds {
+    every number in 1..@frame_count {
+      result.frames[number].requested == curve(number * one / @frame_count)
+    }
+  }
 
   @check()
   requests = List.filled_by(@frame_count + 1, number => {

@@ -30,10 +30,9 @@ test "a problem says what to change" {
 
 fn reds(plan: Plan) -> List<u8> { plan.frames.map(frame => frame.palette[0].red) }
 
-// Fades from black to white, with a curve that returns these values for the frames in between.
-fn plan_through(values: [Int]) -> Plan {
-  count = values.size + 1
-  black_to_white(count).plan(progress => values[(progress * count).ceil_div(one) - 1])
+// A curve that returns these values in turn, in a fade that has that many frames in between.
+fn value_at(values: [Int], progress: Fraction) -> Int {
+  values[(progress * (values.size + 1)).ceil_div(one) - 1]
 }
 
 test "a steady curve takes even steps" {
@@ -55,7 +54,8 @@ test "a curve that's past the end still starts at the start, and doesn't oversho
 }
 
 test "the fade holds still until a curve that turned back passes its peak" {
-  plan = plan_through([one / 2, one / 4, -one, one * 3 / 4])
+  plan =
+    black_to_white(5).plan(progress => value_at([one / 2, one / 4, -one, one * 3 / 4], progress))
   expect reds(plan) == [0, 128, 128, 128, 191, 255]
   expect plan.frames.map(frame => frame.requested) == [0, 32768, 16384, -65536, 49152, 65536]
   expect plan.frames.map(frame => frame.fraction) == [0, 32768, 32768, 32768, 49152, 65536]
@@ -85,4 +85,66 @@ test "a fade with no entries, or no colors, has all its frames" {
 test "a fade that's refused doesn't ask the curve" {
   fade = Fade { ..black_to_white(4), entries: [1] }
   expect fade.plan(_ => panic("the curve was called")) fails :no_such_entry(1)
+}
+
+// A plain version of one channel's fade, in floats, which are exact at these sizes. It rounds first
+// and then keeps the best value so far, where the real code keeps the best fraction.
+fn model_channel(start: u8, target: u8, values: [Int]) -> List<u8> {
+  distance = (F64(target) - F64(start)).abs()
+  var steps: List<u8> = [start], furthest = 0.0
+  for value in values {
+    furthest = max(furthest, min((distance * F64(value) / 65536.0).round(), distance))
+    level = if target > start { F64(start) + furthest } else { F64(start) - furthest }
+    steps.push(u8(level.to_int() else panic("a level is a small number")))
+  }
+
+  steps + [target]
+}
+
+type Entry { start: Color, target: Color, takes_part: Bool }
+
+// An Int alone would seldom fall inside a curve's range.
+type CurveValue = tame(Fraction) | wild(Int)
+
+test "a plan agrees with a plain model, for any curve" (
+  entries: List<Entry>,
+  curve: List<CurveValue>,
+) {
+  values = curve.map(value => match value {
+    :tame(fraction) => Int(fraction)
+    :wild(number) => number
+  })
+
+  fade = Fade {
+    start: entries.map(entry => entry.start),
+    target: entries.map(entry => entry.target),
+    frame_count: values.size + 1,
+    entries: List.filled_by(entries.size, at => at).filter(at => entries[at].takes_part),
+  }
+
+  plan = fade.plan(progress => value_at(values, progress))
+  for at, entry in entries {
+    end = if entry.takes_part { entry.target } else { entry.start }
+    shown = plan.frames.map(frame => frame.palette[at])
+    expect shown.map(each => each.red) == model_channel(entry.start.red, end.red, values)
+    expect shown.map(each => each.green) == model_channel(entry.start.green, end.green, values)
+    expect shown.map(each => each.blue) == model_channel(entry.start.blue, end.blue, values)
+  }
+}
+
+// A curve that reads a port, and so can give a new answer each time that it's asked.
+port Dial {
+  read_at(progress: Int) readonly -> Int
+}
+
+test "the curve is asked once for each frame in between, in order" {
+  for answer in [one / 2, 0, one * 3 / 4] { Dial.read_at.answer_next(answer) }
+  expect reds(black_to_white(4).plan(progress => Dial.read_at(progress))) == [0, 128, 128, 191, 255]
+  expect Dial.read_at.calls.map(call => call.args.progress) == [16384, 32768, 49152]
+}
+
+test "a fade with more frames than there are fractions still lands" {
+  shown = reds(black_to_white(3 * one).plan(progress => progress))
+  expect shown.size == 3 * one + 1 and shown.is_sorted()
+  expect shown[0] == 0 and shown[3 * one / 2] == 128 and shown[3 * one] == 255
 }
