@@ -1,0 +1,28 @@
+// This file is only here for its proofs, and the package's users can't import it.
+//
+// A function that takes a closure is proved for the closures that the package gives it. These two
+// stand for any curve that a user could write.
+import ./palette_fade { Fade, Fraction, Plan, Problem, one }
+
+// Every curve whose answer depends only on the progress is some table of answers.
+pub fn plan_with_any_table(fade: Fade, answers: [Int]) -> Plan fails Problem {
+  require answers.size == one + 1
+
+  // Each frame uses the curve's answer for that frame's progress.
+  claim if succeeds {
+    every number in 1..fade.frame_count {
+      result.frames[number].requested == answers[number * one / fade.frame_count]
+    }
+  }
+
+  fade.plan(progress => answers[progress])
+}
+
+// Any other curve reads a port, and may give a different answer each time that it's asked.
+pub port AnyCurve {
+  at(progress: Fraction) readonly -> Int
+}
+
+pub fn plan_with_any_answers(fade: Fade) -> Plan fails Problem {
+  fade.plan(progress => AnyCurve.at(progress))
+}
