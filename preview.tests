@@ -1,0 +1,38 @@
+import ./palette_fade { Color, Fade }
+
+// Its curve dips below zero, turns back and then overshoots.
+fn unruly_plan() -> Plan {
+  fade = Fade {
+    start: [Color.rgb(0x000000), Color.rgb(0x123456), Color.rgb(0xff8000)],
+    target: [Color.rgb(0xffffff), Color.rgb(0xffffff), Color.rgb(0x008040)],
+    frame_count: 5,
+    entries: [2, 0, 2],
+  }
+
+  answers = [-one / 4, one / 2, one / 4, one * 3 / 2]
+  fade.plan(progress => answers[progress * 4 / one])
+}
+
+test "a listing has each fading entry once, and notes where the curve was corrected" {
+  expect listing(unruly_plan()).lines() == [
+    "frame   curve   used  note    [0]      [2]",
+    "    0   0.000  0.000          #000000  #ff8000",
+    "    1  -0.250  0.000  held    #000000  #ff8000",
+    "    2   0.500  0.500          #808080  #7f8020",
+    "    3   0.250  0.500  held    #808080  #7f8020",
+    "    4   1.500  1.000  capped  #ffffff  #008040",
+    "    5   1.000  1.000          #ffffff  #008040",
+  ]
+}
+
+test "a listing copes with no entries, and with a curve's wildest answers" {
+  fade = Fade { start: [], target: [], frame_count: 3, entries: [] }
+  plan = fade.plan(progress => if progress < one / 2 { Int.min_value() } else { Int.max_value() })
+  expect listing(plan).lines() == [
+    "frame                 curve   used  note",
+    "    0                 0.000  0.000",
+    "    1  -140737488355328.000  0.000  held",
+    "    2   140737488355328.000  1.000  capped",
+    "    3                 1.000  1.000",
+  ]
+}
