@@ -28,3 +28,23 @@ fn note(frame: Frame) -> Str {
   if frame.requested < frame.fraction { return "held" }
   if frame.requested > frame.fraction { "capped" } else { "" }
 }
+
+// The side of one color's square in a picture, in pixels.
+const swatch_size = 16
+
+// Draws the plan as an SVG file, with a row for each frame and a column for every entry of the
+// palette. Frame zero is at the top.
+pub fn svg(plan: Plan) -> Text {
+  columns = plan.fade.start.size
+  rows = plan.frames.size
+  var out = "<svg xmlns='http://www.w3.org/2000/svg' shape-rendering='crispEdges'"
+  out.add(" width='{columns * swatch_size}' height='{rows * swatch_size}'")
+  out.add(" viewBox='0 0 {columns} {rows}'>\n")
+  for number, frame in plan.frames {
+    for entry, color in frame.palette {
+      out.add("<rect x='{entry}' y='{number}' width='1' height='1' fill='{color}'/>\n")
+    }
+  }
+
+  out + "</svg>\n"
+}

@@ -36,3 +36,23 @@ test "a listing copes with no entries, and with a curve's wildest answers" {
     "    3                 1.000  1.000",
   ]
 }
+
+test "a picture has a square for every entry on every frame" {
+  fade = Fade {
+    start: [Color.rgb(0x000000), Color.rgb(0x123456)],
+    target: [Color.rgb(0xff0080), Color.rgb(0xffffff)],
+    frame_count: 2,
+    entries: [0],
+  }
+
+  expect svg(fade.plan(progress => progress)).lines() == [
+    "<svg xmlns='http://www.w3.org/2000/svg' shape-rendering='crispEdges' width='32' height='48' viewBox='0 0 2 3'>",
+    "<rect x='0' y='0' width='1' height='1' fill='#000000'/>",
+    "<rect x='1' y='0' width='1' height='1' fill='#123456'/>",
+    "<rect x='0' y='1' width='1' height='1' fill='#800040'/>",
+    "<rect x='1' y='1' width='1' height='1' fill='#123456'/>",
+    "<rect x='0' y='2' width='1' height='1' fill='#ff0080'/>",
+    "<rect x='1' y='2' width='1' height='1' fill='#123456'/>",
+    "</svg>",
+  ]
+}
