@@ -1,0 +1,34 @@
+// Plans a far longer fade than a game would, over a full palette, and checks every value in it.
+import palette_fade { Color, Fade, Fraction, one }
+
+const palette_size = 256
+const frame_count = 60 * 60 * 60  // An hour, at 60 frames a second.
+
+// Climbs past both ends of its range, and keeps falling back on the way.
+fn sawtooth(progress: Fraction) -> Int { progress * 3 / 2 - one / 4 - progress % 1000 * 5 }
+
+fn is_between(value: u8, a: u8, b: u8) -> Bool { min(a, b) <= value <= max(a, b) }
+
+fn main() {
+  fade = Fade {
+    start: List.filled_by(palette_size, entry => Color.rgb(entry * 0x010001)),
+    target: List.filled_by(palette_size, entry => Color.rgb(0xff00ff - entry * 0x00ff01)),
+    frame_count,
+    entries: List.filled_by(palette_size - 1, at => at + 1),
+  }
+
+  frames = fade.plan(sawtooth).frames
+  if frames[0].palette != fade.start { panic("frame zero isn't the start") }
+  if frames[frame_count].palette[1..] != fade.target[1..] { panic("the fade didn't land") }
+  for number in 1..=frame_count {
+    if frames[number].palette[0] != fade.start[0] { panic("entry 0 changed on frame {number}") }
+    for entry, target in fade.target {
+      before = frames[number - 1].palette[entry]
+      now = frames[number].palette[entry]
+      is_on_the_way = is_between(now.red, before.red, target.red)
+        and is_between(now.green, before.green, target.green)
+        and is_between(now.blue, before.blue, target.blue)
+      if not is_on_the_way { panic("entry {entry} strayed on frame {number}") }
+    }
+  }
+}
