@@ -11,4 +11,12 @@
 3. No channel ever moves away from its target or passes it, whatever the curve returns.
 4. An entry that isn't in the fade keeps its start color on every frame.
 5. A well-behaved curve is followed: each channel is as far along as the curve says, to the nearest whole value.
-6. A fade that makes sense is always planned, and one that doesn't is refused with the reason.
+6. A fade that makes sense is always planned, if it fits in memory, and one that doesn't is refused with the reason.
+
+## Other rules
+- Frame n's progress is `n * one / frame_count`, rounded down.
+- The curve is called once for each frame between the first and the final one, in order. It isn't called for those two, or for a fade that's refused.
+- A channel that falls exactly between two values takes the one nearer its target.
+- Channels are blended as they're stored, with no gamma correction.
+- Entries may be listed in any order, or more than once. The list may be empty, and so may the palettes.
+- If a fade has several problems, the palettes' sizes are reported first, then the frame count, and then the first bad entry.

@@ -1,2 +1,79 @@
 # palette_fade
-Plans fades for indexed-color palettes, frame by frame, in fixed point.
+Plans fades for indexed-color palettes: to black, to a flash of white, or from one scene's colors to another's. You give it two palettes, a frame count, the entries that take part and a curve. It works out every frame in fixed point, so your game only copies the colors in.
+
+Add it to your project, where DIR is this folder:
+
+    stet add DIR retro/palette_fade
+
+Then plan a fade:
+
+```stet
+import retro/palette_fade { Color, Fade }
+import retro/palette_fade/curves
+import retro/palette_fade/preview
+
+fn main() {
+  fade = Fade {
+    start: [Color.rgb(0xffffff), Color.rgb(0x5fb4f0), Color.rgb(0xff8000)],
+    target: List.filled(3, Color.rgb(0x000000)),
+    frame_count: 4,
+    entries: [1, 2],  // Entry 0 stays white.
+  }
+
+  plan = fade.plan(curves.ease_in)
+  Console.print(preview.listing(plan))
+
+  // A game would copy one of these to the screen on each tick.
+  for frame in plan.frames { Console.print("{frame.palette}") }
+}
+```
+
+Its output begins with the preview:
+
+    frame  curve   used  note  [1]      [2]
+        0  0.000  0.000        #5fb4f0  #ff8000
+        1  0.063  0.063        #59a9e1  #ef7800
+        2  0.250  0.250        #4787b4  #bf6000
+        3  0.563  0.563        #2a4f69  #703800
+        4  1.000  1.000        #000000  #000000
+
+A fade with a `frame_count` of N has frames 0 to N. A `Color` has `red`, `green` and `blue` bytes, and smaller ranges, such as VGA's 0 to 63, work as they are.
+
+`plan` fails with a `Problem` if the palettes differ in size, an entry isn't in them, or the frame count is outside 1 to `max_frame_count`. `fade.check()` tests the same things without planning. The whole plan is kept in memory, at about three bytes for each entry on each frame, so put your own limit on a frame count that comes from a stranger.
+
+## Curves
+A curve takes the progress through the fade, from 0 to `one` (65,536), and returns how far the colors should have moved, on the same scale. `curves` has `linear`, `ease_in`, `ease_out` and `ease_in_out`. Any function or closure that changes nothing will do, such as a lookup in your own table:
+
+```stet
+steps = [0, 4_000, 30_000, 60_000, 65_536]
+one = palette_fade.one
+plan = fade.plan(progress => steps[(progress * (steps.size - 1) + one / 2) / one])
+```
+
+Adding `one / 2` picks the nearest step. Progress is rounded down, so without it a frame that should fall on a step could get the one before.
+
+A curve may return any Int. While it's below 0 or below its earlier peak, the fade is *held* where it is. Above `one`, it's *capped* at the target.
+
+## Previews
+| Call | What it returns |
+|-|-|
+| `preview.listing(plan)` | A table of the fading entries on each frame, which notes where the curve was held or capped |
+| `preview.svg(plan)` | A picture of the whole palette, with a row for each frame |
+
+demo/main.stet shows both, for fades named `blackout`, `flash`, `dusk` and `bounce`:
+
+    stet build demo/main.stet -o tmp/demo
+    tmp/demo bounce
+    tmp/demo dusk --svg > tmp/dusk.svg
+
+## What's proved
+Whatever the curve returns:
+- On frame zero, every entry is its start color.
+- On the final frame, every entry in the fade is exactly its target.
+- From one frame to the next, no channel moves away from its target or passes it.
+- Entries that aren't in the fade keep their start colors on every frame.
+- A fade is refused only for the reasons above, and always for those. Planning can't panic unless your curve does, though it can run out of memory.
+
+For a curve whose answer depends only on the progress, it's also proved that each frame in between uses that answer, held or capped as above, and that each fading channel is the nearest whole value to that point.
+
+These are only tested: the order and number of calls to the curve, which way a tie rounds, which `Problem` is reported, the shapes of the four curves, reading and printing a color, and the previews.
