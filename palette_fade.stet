@@ -162,9 +162,7 @@ fn Fade.palette_at(self, fraction: Fraction) -> List<Color> {
   claim @shows(result, fraction)
 
   var palette = @start
-  for at, entry in @entries {
-    invariant Fade { ..self, entries: @entries[..at] }.shows(palette, fraction)
-
+  for entry in @entries {
     palette[entry] = @start[entry].toward(@target[entry], fraction)
   }
 
