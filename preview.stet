@@ -2,6 +2,8 @@
 
 pub module
 
+must not panic
+
 import unicode
 import ./palette_fade { Frame, Plan, one }
 
