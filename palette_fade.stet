@@ -48,8 +48,9 @@ pub Problem is Shown {
 // Fails if the fade can't be planned. Planning makes this check too.
 pub fn Fade.check(self) fails Problem {
   claim succeeds == @is_valid()
+  claim if fails problem { @is_first_problem(problem) }
 
-  // This follows from the claim above, but only a short claim removes guards without the prover.
+  // This follows from the first claim, but only a short claim removes guards without the prover.
   // Without it, adding the package to a project reports that `plan` may overflow.
   claim if succeeds { 1 <= @frame_count <= max_frame_count }
 
@@ -64,6 +65,19 @@ pub spec fn Fade.is_valid(self) -> Bool {
   @start.size == @target.size
     and 1 <= @frame_count <= max_frame_count
     and every entry in @entries { 0 <= entry < @start.size }
+}
+
+// Whether a problem is the one to report: the sizes come first, then the frame count, and then the
+// first entry in the list that the palettes don't have.
+pub spec fn Fade.is_first_problem(self, problem: Problem) -> Bool {
+  if @start.size != @target.size {
+    problem is :sizes_differ(start, target) and start == @start.size and target == @target.size
+  } else if @frame_count < 1 or @frame_count > max_frame_count {
+    problem is :bad_frame_count(count) and count == @frame_count
+  } else {
+    problem is :no_such_entry(entry)
+      and @entries.first_where(listed => listed < 0 or listed >= @start.size) == entry
+  }
 }
 
 pub data Frame {
@@ -126,6 +140,7 @@ pub type Plan { pub readonly fade: Fade, pub readonly frames: List<Frame> }
 pub fn Fade.plan(self, curve: readonly fn(Fraction) -> Int) -> Plan fails Problem {
   claim succeeds == @is_valid()
   claim if succeeds { result.fade == self }
+  claim if fails problem { @is_first_problem(problem) }
 
   @check()
   requests = List.filled_by(@frame_count + 1, number => {

@@ -21,6 +21,26 @@ test "an entry outside the palette is refused" {
   expect Fade { ..black_to_white(4), entries: [-1, 0] }.check() fails :no_such_entry(-1)
 }
 
+test "of several problems, the sizes are reported first, then the frame count, then an entry" {
+  var fade = Fade { start: [black], target: [white, white], frame_count: 0, entries: [5] }
+  expect fade.check() fails :sizes_differ(1, 2)
+  expect fade.plan(progress => progress) fails :sizes_differ(1, 2)
+
+  fade.target = [white]
+  expect fade.check() fails :bad_frame_count(0)
+  expect fade.plan(progress => progress) fails :bad_frame_count(0)
+
+  fade.frame_count = 4
+  expect fade.check() fails :no_such_entry(5)
+  expect fade.plan(progress => progress) fails :no_such_entry(5)
+}
+
+test "of several bad entries, the first that's listed is reported, and not the lowest or highest" {
+  fade = Fade { ..black_to_white(4), entries: [0, 5, -1, 9, 7] }
+  expect fade.check() fails :no_such_entry(5)
+  expect fade.plan(progress => progress) fails :no_such_entry(5)
+}
+
 test "a problem says what to change" {
   expect "{Problem.sizes_differ(16, 4)}" == "the start palette's size is 16, but the target's is 4"
   expect "{Problem.no_such_entry(256)}" == "the palettes have no entry 256"
