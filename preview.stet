@@ -27,6 +27,10 @@ fn decimal(fixed_point: Int) -> Text { (F64(fixed_point) / F64(one)).to_fixed(3)
 
 // Says how the curve was corrected on this frame, or is empty if it wasn't.
 fn note(frame: Frame) -> Str {
+  claim (result == "") == (frame.requested == frame.fraction)
+  claim (result == "held") == (frame.requested < frame.fraction)
+  claim (result == "capped") == (frame.requested > frame.fraction)
+
   if frame.requested < frame.fraction { return "held" }
   if frame.requested > frame.fraction { "capped" } else { "" }
 }

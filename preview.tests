@@ -37,6 +37,33 @@ test "a listing copes with no entries, and with a curve's wildest answers" {
   ]
 }
 
+// A plan whose curve gives these answers in turn, on the frames between the first and the final
+// one.
+fn plan_with(start: [Color], target: [Color], entries: [Int], answers: [Int]) -> Plan {
+  fade = Fade { start, target, entries, frame_count: answers.size + 1 }
+  fade.plan(progress => answers[(progress * fade.frame_count).ceil_div(one) - 1])
+}
+
+test "a correction is noted even if it's too small to show in the numbers" {
+  answers = [-1, 0, 1, one / 2, one / 2 - 1, one / 2, one + 1, one, one - 1, 2 * one, one + 1]
+  expect listing(plan_with([], [], [], answers)).lines() == [
+    "frame   curve   used  note",
+    "    0   0.000  0.000",
+    "    1  -0.000  0.000  held",
+    "    2   0.000  0.000",
+    "    3   0.000  0.000",
+    "    4   0.500  0.500",
+    "    5   0.500  0.500  held",
+    "    6   0.500  0.500",
+    "    7   1.000  1.000  capped",
+    "    8   1.000  1.000",
+    "    9   1.000  1.000  held",
+    "   10   2.000  1.000  capped",
+    "   11   1.000  1.000  capped",
+    "   12   1.000  1.000",
+  ]
+}
+
 test "a picture has a square for every entry on every frame" {
   fade = Fade {
     start: [Color.rgb(0x000000), Color.rgb(0x123456)],
