@@ -1,4 +1,4 @@
-import ./palette_fade { Color, Fade }
+import ./palette_fade { Color, Fade, Fraction }
 
 // Its curve dips below zero, turns back and then overshoots.
 fn unruly_plan() -> Plan {
@@ -82,4 +82,86 @@ test "a picture has a square for every entry on every frame" {
     "<rect x='1' y='2' width='1' height='1' fill='#123456'/>",
     "</svg>",
   ]
+}
+
+fn hex_of(color: Color) -> Text {
+  var out = "#"
+  for channel in [color.red, color.green, color.blue] {
+    out.push("0123456789abcdef"[channel / 16])
+    out.push("0123456789abcdef"[channel % 16])
+  }
+
+  out
+}
+
+// Whether a cell has a fixed-point number to three places. Floats are less exact for huge ones.
+fn is_written(cell: Str, fixed_point: Int) -> Bool {
+  (whole, places) = cell.cut('.')
+  digits = places else return false
+  thousandths = "{whole}{digits}".to_int() else return false
+  error = i128(thousandths) * 65_536 - i128(fixed_point) * 1000
+  allowed = 65_536 / 2 + i128((fixed_point / (1 << 53)).abs()) * 1000
+  digits.size == 3 and -allowed <= error <= allowed
+}
+
+// Reads the listing back, cell by cell.
+fn expect_listed(plan: Plan) {
+  fading = List.filled_by(plan.fade.start.size, at => at).filter(at => plan.fade.entries.has(at))
+  rows = listing(plan).lines().map(line => line.words().map(word => Text(word)))
+  expect rows.size == 1 + plan.frames.size
+  expect rows[0].join(" ") == "frame curve used note" + fading.map(at => " [{at}]").join("")
+  for number, frame in plan.frames {
+    var rest = fading.map(at => hex_of(frame.palette[at]))
+    if frame.requested > 65_536 {
+      rest.insert(0, "capped")
+    } else if frame.requested != frame.fraction {
+      rest.insert(0, "held")
+    }
+
+    row = rows[1 + number]
+    expect row[0] == "{number}" and row[3..] == rest
+    expect is_written(row[1], frame.requested) and is_written(row[2], frame.fraction)
+  }
+}
+
+fn expect_drawn(plan: Plan) {
+  columns = plan.fade.start.size
+  rows = plan.fade.frame_count + 1
+  lines = svg(plan).lines()
+  expect lines.size == columns * rows + 2 and lines.last() == "</svg>"
+  expect lines[0].contains(" width='{columns * 16}' height='{rows * 16}'")
+  expect lines[0].ends_with(" viewBox='0 0 {columns} {rows}'>")
+  for at in 0..columns * rows {
+    (x, y) = (at % columns, at / columns)
+    fill = hex_of(plan.frames[y].palette[x])
+    expect lines[1 + at] == "<rect x='{x}' y='{y}' width='1' height='1' fill='{fill}'/>"
+  }
+}
+
+// An Int alone would seldom fall inside a curve's range.
+type Answer = tame(Fraction) | wild(Int)
+
+test "both previews show what was planned" (
+  colors: List<(Color, Color)>,
+  picks: List<u8>,
+  curve: List<Answer>,
+) {
+  entries: List<Int> = if colors.is_empty() { [] } else { picks.map(pick => pick % colors.size) }
+  answers = curve.map(answer => match answer {
+    :tame(fraction) => Int(fraction)
+    :wild(number) => number
+  })
+
+  plan = plan_with(colors.map(pair => pair.0), colors.map(pair => pair.1), entries, answers)
+  expect_listed(plan)
+  expect_drawn(plan)
+}
+
+test "neither preview leaves out any of a full palette, or of a long fade" {
+  (size, frame_count) = each((256, 30), (3, 1_200))
+  start = List.filled_by(size, at => Color.rgb(at * 0x010001))
+  entries = List.filled_by(size - 1, at => size - 1 - at)
+  plan = Fade { start, target: start.reversed(), frame_count, entries }.plan(progress => progress)
+  expect_listed(plan)
+  expect_drawn(plan)
 }
