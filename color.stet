@@ -16,6 +16,8 @@ pub Color is Shown {
 
 // Returns the color that's a fraction of the way to the target, channel by channel.
 pub fn Color.toward(self, target: Color, fraction: Fraction) -> Color {
+  claim is_nearest(result, self, target, fraction)
+
   Color {
     red: fixed.blend(@red, target.red, fraction),
     green: fixed.blend(@green, target.green, fraction),
@@ -23,7 +25,7 @@ pub fn Color.toward(self, target: Color, fraction: Fraction) -> Color {
   }
 }
 
-// Whether each channel is within half a unit of the point that's a fraction of the way along.
+// Whether each channel is the nearest whole value to the point that's a fraction of the way along.
 pub spec fn is_nearest(shown: Color, start: Color, target: Color, fraction: Int) -> Bool {
   fixed.is_nearest(shown.red, start.red, target.red, fraction)
     and fixed.is_nearest(shown.green, start.green, target.green, fraction)

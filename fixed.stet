@@ -16,7 +16,9 @@ pub fn blend(start: u8, target: u8, fraction: Fraction) -> u8 {
   u8(if start <= target { start + moved } else { start - moved })
 }
 
-// Whether a value is within half a unit of the exact point that's a fraction of the way along.
+// Whether a value is within half a unit of the exact point that's a fraction of the way along. Of
+// two that are, only the one nearer the target counts, so just one value does.
 pub spec fn is_nearest(value: Int, start: Int, target: Int, fraction: Int) -> Bool {
-  -one <= 2 * ((value - start) * one - (target - start) * fraction) <= one
+  error = (value - start) * one - (target - start) * fraction
+  if start <= target { -one < 2 * error <= one } else { -one <= 2 * error < one }
 }

@@ -156,6 +156,8 @@ pub fn Fade.plan(self, curve: readonly fn(Fraction) -> Int) -> Plan fails Proble
 fn Fade.follow(self, requests: [Int]) -> Plan {
   proved require @is_valid() and requests.size == @frame_count + 1
   proved require requests[0] == 0 and requests[@frame_count] == one
+  claim result.fade == self
+  claim every number, frame in result.frames { frame.requested == requests[number] }
 
   var frames = List<Frame>(), fraction: Fraction = 0
   for number, requested in requests {
@@ -168,7 +170,21 @@ fn Fade.follow(self, requests: [Int]) -> Plan {
     frames.push(Frame { requested, fraction, palette: @palette_at(fraction) })
   }
 
+  prove every number in 1..frames.size {
+    every entry, target in @target {
+      is_on_the_way(frames[number].palette[entry], frames[number - 1].palette[entry], target)
+    }
+  } by {
+    never_turns_back(@start[entry], target, frames[number - 1].fraction, frames[number].fraction)
+  }
+
   Plan { fade: self, frames }
+}
+
+// A larger fraction takes each channel at least as far, and never past its target.
+proof fn never_turns_back(start: Color, target: Color, earlier: Fraction, later: Fraction) {
+  require earlier <= later
+  claim is_on_the_way(start.toward(target, later), start.toward(target, earlier), target)
 }
 
 // Each frame is worked out from the start palette, so rounding errors don't add up.
