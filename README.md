@@ -74,7 +74,7 @@ Whatever the curve returns:
 - Entries that aren't in the fade keep their start colors on every frame.
 - A fade is refused only for the reasons above, and always for those. The `Problem` has the right numbers, and if there are several, it's the sizes first, then the frame count, then the first bad entry in your list.
 - Planning can't panic unless your curve does, and nor can the previews, though both can run out of memory.
+- The curve is called once for each frame between the first and the final one, in order, with that frame's progress, and never for a fade that's refused.
+- Each of those frames uses the curve's answer, held or capped as above, and each fading channel is the nearest whole value to that point, with a tie going toward the target.
 
-For a curve whose answer depends only on the progress, it's also proved that each frame in between uses that answer, held or capped as above, and that each fading channel is the nearest whole value to that point, with a tie going toward the target.
-
-These are only tested: the order and number of calls to the curve, the shapes of the four curves, reading and printing a color, and the previews.
+These are only tested: the shapes of the four curves, reading and printing a color, and the previews.

@@ -118,6 +118,9 @@ pub type Plan { pub readonly fade: Fade, pub readonly frames: List<Frame> }
     every entry, start in @fade.start { @fade.entries.has(entry) or frame.palette[entry] == start }
   }
 
+  // The first and the final frames ask for the two ends, and never need correcting.
+  claim @frames[0].requested == 0 and @frames[@fade.frame_count].requested == one
+
   // The curve is obeyed as far as those rules allow, to the nearest value of each channel.
   claim follows_requests(@frames)
   claim every frame in @frames {
@@ -143,11 +146,13 @@ pub fn Fade.plan(self, curve: readonly fn(Fraction) -> Int) -> Plan fails Proble
   claim if fails problem { @is_first_problem(problem) }
 
   @check()
-  requests = List.filled_by(@frame_count + 1, number => {
-    if number == 0 { return 0 }
-    if number == @frame_count { return one }
-    curve(number * one / @frame_count)
-  })
+
+  // With all the room taken at once, a count that's far too large fails before it fills memory.
+  var requests = List<Int>()
+  requests.reserve(@frame_count + 1)
+  requests.push(0)
+  for number in 1..@frame_count { requests.push(curve(number * one / @frame_count)) }
+  requests.push(one)
 
   @follow(requests)
 }

@@ -7,6 +7,7 @@ import ./palette_fade { Fade, Fraction, Plan, Problem, one }
 // Every curve whose answer depends only on the progress is some table of answers.
 pub fn plan_with_any_table(fade: Fade, answers: [Int]) -> Plan fails Problem {
   require answers.size == one + 1
+  claim succeeds == fade.is_valid()
 
   // Each frame uses the curve's answer for that frame's progress.
   claim if succeeds {
@@ -24,5 +25,18 @@ pub port AnyCurve {
 }
 
 pub fn plan_with_any_answers(fade: Fade) -> Plan fails Problem {
+  claim terminates
+  claim succeeds == fade.is_valid()
+  claim if not fade.is_valid() { AnyCurve.at never called }
+
+  // The curve is asked once for each frame in between, in order, and that frame uses its answer.
+  claim if succeeds { AnyCurve.at.calls.size == fade.frame_count - 1 }
+  claim if succeeds {
+    every earlier, call in AnyCurve.at.calls {
+      call.args.progress == (earlier + 1) * one / fade.frame_count
+        and call.result == result.frames[earlier + 1].requested
+    }
+  }
+
   fade.plan(progress => AnyCurve.at(progress))
 }
