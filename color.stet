@@ -7,6 +7,8 @@ pub data Color { red: u8, green: u8, blue: u8 }
 pub type Rgb = Int where 0 <= it <= 0xff_ffff
 
 pub fn Color.rgb(packed: Rgb) -> Color {
+  claim result.red * 0x1_0000 + result.green * 0x100 + result.blue == packed
+
   Color { red: u8(packed >> 16), green: u8((packed >> 8) & 0xff), blue: u8(packed & 0xff) }
 }
 

@@ -9,6 +9,17 @@ expect at_quarters(ease_in) == [0, 4096, 16384, 36864, 65536]
 expect at_quarters(ease_out) == [0, 28672, 49152, 61440, 65536]
 expect at_quarters(ease_in_out) == [0, 10240, 32768, 55296, 65536]
 
+// These floats are exact, since they need at most 50 bits.
+test "each curve is its formula at every progress" {
+  for progress in 0..=one {
+    t = F64(progress) / 65536.0
+    expect linear(progress) == progress
+    expect F64(ease_in(progress)) == (t * t * 65536.0).floor()
+    expect F64(ease_out(progress)) == ((2.0 * t - t * t) * 65536.0).ceil()
+    expect F64(ease_in_out(progress)) == ((3.0 * t * t - 2.0 * t * t * t) * 65536.0).floor()
+  }
+}
+
 test "no curve ever turns back" {
   for progress in 0..one {
     expect linear(progress) <= linear(progress + 1)
