@@ -1,6 +1,5 @@
 #!/bin/sh
-# Adds the package to a new project, as a user would, and checks that no code is left that could
-# panic. `stet prove` passes even if a module lacks its `must not panic`, and only `stet add` tells.
+# Adds the package to a new project, and uses it as a user would.
 set -eu
 
 package=$PWD
@@ -14,8 +13,54 @@ fail() {
   exit 1
 }
 
+# `stet prove` passes even if a module lacks its `must not panic`, and only `stet add` tells.
 stet new . tool empty > /dev/null
 stet add "$package" retro/palette_fade > added.txt 2>&1 || fail "adding it failed" added.txt
 if grep -qi 'unproved\|not proved\|panic' added.txt; then
   fail "adding it reported something that isn't proved" added.txt
 fi
+
+# Prints the README's nth block of Stet code.
+example() {
+  awk -v n="$1" '/^```stet/ { inside = ++seen == n; next } /^```/ { inside = 0 } inside' \
+    "$package/README.md"
+}
+
+# The README's first example prints the listing that's shown below it.
+example 1 > src/main.stet
+stet run > printed.txt 2> errors.txt || fail "the README's example doesn't run" errors.txt
+sed -n '/^    frame /,/^$/s/^    //p' "$package/README.md" > shown.txt
+head -n 6 printed.txt | cmp -s - shown.txt || fail "the README shows other output" printed.txt
+
+# Writes a program that runs these lines on a fade of 12 frames.
+write_program() {
+  cat > src/main.stet <<END
+import retro/palette_fade { Fade }
+
+fn main() {
+  fade = Fade { start: [], target: [], frame_count: 12, entries: [] }
+$1
+}
+END
+}
+
+# Its second one picks the nearest step on every frame.
+write_program "$(example 2 | sed 's/^/  /')
+  Console.print(\"{plan.frames.map(frame => frame.requested)}\")"
+stet run > printed.txt 2> errors.txt || fail "the README's table doesn't run" errors.txt
+[ "$(cat printed.txt)" = \
+  "[0, 0, 4000, 4000, 4000, 30000, 30000, 30000, 60000, 60000, 60000, 65536, 65536]" ] ||
+  fail "the README's table picks the wrong steps" printed.txt
+
+expect_refused() {
+  write_program "$2"
+  if stet check > checked.txt 2>&1; then fail "this misuse was accepted:" src/main.stet; fi
+  grep -q "error: $1" checked.txt || fail "a misuse was refused for another reason" checked.txt
+}
+
+# A curve can't change anything, and nobody can change a plan once it's made.
+expect_refused capture-edited "  var calls = 0
+  _ = fade.plan(progress => { calls += 1; progress })
+  Console.print(\"{calls}\")"
+expect_refused private-field "  var plan = fade.plan(progress => progress)
+  plan.frames.clear()"
