@@ -10,13 +10,14 @@
 2. On the final frame, every entry in the fade is exactly its target color, whatever the curve returns.
 3. No channel ever moves away from its target or passes it, whatever the curve returns.
 4. An entry that isn't in the fade keeps its start color on every frame.
-5. A well-behaved curve is followed: each channel is as far along as the curve says, to the nearest whole value.
-6. A fade that makes sense is always planned, if it fits in memory, and one that doesn't is refused with the reason.
+5. A well-behaved curve is followed: each channel is as far along as the curve says, to the nearest whole value. A channel that falls exactly between two values takes the one nearer its target.
+6. A fade that makes sense is always planned, if it fits in memory, and one that doesn't is refused with the reason. If it has several problems, the palettes' sizes are reported first, then the frame count, and then the first bad entry.
+7. The curve is called once for each frame between the first and the final one, in order. It isn't called for those two, or for a fade that's refused.
+8. Nothing in the package panics, so adding it to a project reports no unproved guard.
 
 ## Other rules
 - Frame n's progress is `n * one / frame_count`, rounded down.
-- The curve is called once for each frame between the first and the final one, in order. It isn't called for those two, or for a fade that's refused.
-- A channel that falls exactly between two values takes the one nearer its target.
 - Channels are blended as they're stored, with no gamma correction.
 - Entries may be listed in any order, or more than once. The list may be empty, and so may the palettes.
-- If a fade has several problems, the palettes' sizes are reported first, then the frame count, and then the first bad entry.
+- The listing says "capped" for any answer above `one`, even if it's below an earlier peak. An answer of exactly `one` has no note.
+- The listing rounds its numbers to three places, so a tiny correction can have a note beside two numbers that look the same, or beside -0.000. Past 2^53, the last places of a curve's answer are approximate.

@@ -72,9 +72,20 @@ Whatever the curve returns:
 - On the final frame, every entry in the fade is exactly its target.
 - From one frame to the next, no channel moves away from its target or passes it.
 - Entries that aren't in the fade keep their start colors on every frame.
-- A fade is refused only for the reasons above, and always for those. The `Problem` has the right numbers, and if there are several, it's the sizes first, then the frame count, then the first bad entry in your list.
-- Planning can't panic unless your curve does, and nor can the previews, though both can run out of memory.
 - The curve is called once for each frame between the first and the final one, in order, with that frame's progress, and never for a fade that's refused.
 - Each of those frames uses the curve's answer, held or capped as above, and each fading channel is the nearest whole value to that point, with a tie going toward the target.
+- A fade is refused only for the reasons above, and always for those. The `Problem` has the right numbers, and if there are several, it's the sizes first, then the frame count, then the first bad entry in your list.
+- Planning, the four curves and the previews can't panic, and planning always ends.
 
-These are only tested: the shapes of the four curves, reading and printing a color, and the previews.
+It's also proved that `Color.rgb` takes a number apart into the right bytes, and that the word which the listing picks for a frame is "held" or "capped" exactly when the curve was corrected that way, by however little. Putting that word in the table is only tested.
+
+The proofs stop at your curve, which may itself panic or never return, and at memory, which a large plan or preview can run out of. They cover a curve that reads a port as well as one that doesn't (see proved.stet).
+
+These are only tested:
+- The values of `one` and `max_frame_count`, which the proofs take from the code.
+- The four curves' shapes, and that they never turn back, at every progress.
+- How a color and a `Problem` are printed.
+- What the previews show, by reading them back for generated plans and for a palette of 256.
+- The examples above, the demo, and that `stet add` reports nothing unproved.
+
+One thing is checked as your program runs: passing `Color.rgb` a number outside 0 to 0xffffff, or passing a `Fraction` outside 0 to `one`, panics in your code.
