@@ -167,7 +167,6 @@ fn Fade.follow(self, requests: [Int]) -> Plan {
   var frames = List<Frame>(), fraction: Fraction = 0
   for number, requested in requests {
     invariant frames.size == number and fraction == fraction_before(frames, number)
-    invariant every done, frame in frames { frame.requested == requests[done] }
     invariant follows_requests(frames)
     invariant every frame in frames { @shows(frame.palette, frame.fraction) }
 
