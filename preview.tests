@@ -25,6 +25,12 @@ test "a listing has each fading entry once, and notes where the curve was correc
   ]
 }
 
+test "a listing doesn't say that a curve which runs backward starts at 0 and ends at 1" {
+  fade = Fade { start: [], target: [], frame_count: 4, entries: [] }
+  rows = listing(fade.plan(progress => one - progress)).lines()
+  expect rows[1].words().get(1) == "-" and rows[5].words().get(1) == "-"
+}
+
 test "a listing copes with no entries, and with a curve's wildest answers" {
   fade = Fade { start: [], target: [], frame_count: 3, entries: [] }
   plan = fade.plan(progress => if progress < one / 2 { Int.min_value() } else { Int.max_value() })
