@@ -110,8 +110,9 @@ fn is_written(cell: Str, fixed_point: Int) -> Bool {
   digits.size == 3 and -allowed <= error <= allowed
 }
 
-// Reads the listing back, cell by cell.
-fn expect_listed(plan: Plan) {
+// Reads the listing back, cell by cell. The curve's column is compared with the answers that the
+// curve gave, and has no number on a frame that it wasn't asked about.
+fn expect_listed(plan: Plan, answers: [Int]) {
   fading = List.filled_by(plan.fade.start.size, at => at).filter(at => plan.fade.entries.has(at))
   rows = listing(plan).lines().map(line => line.words().map(word => Text(word)))
   expect rows.size == 1 + plan.frames.size
@@ -126,7 +127,11 @@ fn expect_listed(plan: Plan) {
 
     row = rows[1 + number]
     expect row[0] == "{number}" and row[3..] == rest
-    expect is_written(row[1], frame.requested) and is_written(row[2], frame.fraction)
+    expect is_written(row[2], frame.fraction)
+    match answers.get(number - 1) {
+      some(answer) => expect is_written(row[1], answer)
+      none => expect row[1] == "-"
+    }
   }
 }
 
@@ -159,7 +164,7 @@ test "both previews show what was planned" (
   })
 
   plan = plan_with(colors.map(pair => pair.0), colors.map(pair => pair.1), entries, answers)
-  expect_listed(plan)
+  expect_listed(plan, answers)
   expect_drawn(plan)
 }
 
@@ -167,7 +172,8 @@ test "neither preview leaves out any of a full palette, or of a long fade" {
   (size, frame_count) = each((256, 30), (3, 1_200))
   start = List.filled_by(size, at => Color.rgb(at * 0x010001))
   entries = List.filled_by(size - 1, at => size - 1 - at)
-  plan = Fade { start, target: start.reversed(), frame_count, entries }.plan(progress => progress)
-  expect_listed(plan)
+  answers = List.filled_by(frame_count - 1, at => (at + 1) * one / frame_count)
+  plan = plan_with(start, start.reversed(), entries, answers)
+  expect_listed(plan, answers)
   expect_drawn(plan)
 }
