@@ -31,13 +31,13 @@ fn main() {
 Its output begins with the preview:
 
     frame  curve   used  note  [1]      [2]
-        0  0.000  0.000        #5fb4f0  #ff8000
+        0      -  0.000        #5fb4f0  #ff8000
         1  0.063  0.063        #59a9e1  #ef7800
         2  0.250  0.250        #4787b4  #bf6000
         3  0.563  0.563        #2a4f69  #703800
-        4  1.000  1.000        #000000  #000000
+        4      -  1.000        #000000  #000000
 
-A fade with a `frame_count` of N has frames 0 to N. A `Color` has `red`, `green` and `blue` bytes, and smaller ranges, such as VGA's 0 to 63, work as they are.
+A fade with a `frame_count` of N has frames 0 to N. Those two are the start and the target, so the curve isn't asked about them, and its column has a dash. A `Color` has `red`, `green` and `blue` bytes, and smaller ranges, such as VGA's 0 to 63, work as they are.
 
 `plan` fails with a `Problem` if the palettes differ in size, an entry isn't in them, or the frame count is outside 1 to `max_frame_count`. `fade.check()` tests the same things without planning. The whole plan is kept in memory, at about three bytes for each entry on each frame, so put your own limit on a frame count that comes from a stranger.
 

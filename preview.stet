@@ -8,7 +8,8 @@ import unicode
 import ./palette_fade { Frame, Plan, one }
 
 // Lists the plan with a row for each frame, and a column for each entry that's in the fade. A row
-// also has what the curve returned and what was used, with a note where those differ.
+// also has what the curve returned and what was used, with a note where those differ. The curve
+// isn't asked about the first or the final frame, so those have a dash in its column.
 pub fn listing(plan: Plan) -> Text {
   var entries = plan.fade.entries.sorted()
   entries.dedup()
@@ -16,7 +17,8 @@ pub fn listing(plan: Plan) -> Text {
   heading: List<Text> = ["frame", "curve", "used", "note"]
   var rows: List<List<Text>> = [heading + entries.map(entry => "[{entry}]")]
   for number, frame in plan.frames {
-    cells: List<Text> = ["{number}", decimal(frame.requested), decimal(frame.fraction), note(frame)]
+    answer = if 0 < number < plan.fade.frame_count { decimal(frame.requested) } else { "-" }
+    cells: List<Text> = ["{number}", answer, decimal(frame.fraction), note(frame)]
     rows.push(cells + entries.map(entry => "{frame.palette[entry]}"))
   }
 

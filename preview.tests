@@ -16,12 +16,12 @@ fn unruly_plan() -> Plan {
 test "a listing has each fading entry once, and notes where the curve was corrected" {
   expect listing(unruly_plan()).lines() == [
     "frame   curve   used  note    [0]      [2]",
-    "    0   0.000  0.000          #000000  #ff8000",
+    "    0       -  0.000          #000000  #ff8000",
     "    1  -0.250  0.000  held    #000000  #ff8000",
     "    2   0.500  0.500          #808080  #7f8020",
     "    3   0.250  0.500  held    #808080  #7f8020",
     "    4   1.500  1.000  capped  #ffffff  #008040",
-    "    5   1.000  1.000          #ffffff  #008040",
+    "    5       -  1.000          #ffffff  #008040",
   ]
 }
 
@@ -36,10 +36,10 @@ test "a listing copes with no entries, and with a curve's wildest answers" {
   plan = fade.plan(progress => if progress < one / 2 { Int.min_value() } else { Int.max_value() })
   expect listing(plan).lines() == [
     "frame                 curve   used  note",
-    "    0                 0.000  0.000",
+    "    0                     -  0.000",
     "    1  -140737488355328.000  0.000  held",
     "    2   140737488355328.000  1.000  capped",
-    "    3                 1.000  1.000",
+    "    3                     -  1.000",
   ]
 }
 
@@ -54,7 +54,7 @@ test "a correction is noted even if it's too small to show in the numbers" {
   answers = [-1, 0, 1, one / 2, one / 2 - 1, one / 2, one + 1, one, one - 1, 2 * one, one + 1]
   expect listing(plan_with([], [], [], answers)).lines() == [
     "frame   curve   used  note",
-    "    0   0.000  0.000",
+    "    0       -  0.000",
     "    1  -0.000  0.000  held",
     "    2   0.000  0.000",
     "    3   0.000  0.000",
@@ -66,7 +66,7 @@ test "a correction is noted even if it's too small to show in the numbers" {
     "    9   1.000  1.000  held",
     "   10   2.000  1.000  capped",
     "   11   1.000  1.000  capped",
-    "   12   1.000  1.000",
+    "   12       -  1.000",
   ]
 }
 
