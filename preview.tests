@@ -70,6 +70,18 @@ test "a correction is noted even if it's too small to show in the numbers" {
   ]
 }
 
+// The usual ease-in-back gives -8 on frame 1 of 120, and the usual elastic 65,522 on 29 of 30.
+test "a row that has a note shows two different numbers" {
+  rows = listing(plan_with([], [], [], [-8, one, 65_522])).lines()
+  [_, answer, used, "held"] = rows[each(2, 4)].words().list() else panic("the row isn't held")
+  expect answer.to_float() != used.to_float()
+}
+
+test "a huge answer is listed to the last place" {
+  rows = listing(plan_with([], [], [], [(1 << 62) + 500])).lines()
+  expect rows[2].contains(" 70368744177664.00763 ")
+}
+
 test "a picture has a square for every entry on every frame" {
   fade = Fade {
     start: [Color.rgb(0x000000), Color.rgb(0x123456)],
