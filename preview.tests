@@ -112,14 +112,19 @@ fn hex_of(color: Color) -> Text {
   out
 }
 
-// Whether a cell has a fixed-point number to three places. Floats are less exact for huge ones.
+// Whether a cell is a fixed-point number rounded at its last place, and is nearer to that number
+// than to any other, so that no two look the same.
 fn is_written(cell: Str, fixed_point: Int) -> Bool {
   (whole, places) = cell.cut('.')
   digits = places else return false
-  thousandths = "{whole}{digits}".to_int() else return false
-  error = i128(thousandths) * 65_536 - i128(fixed_point) * 1000
-  allowed = 65_536 / 2 + i128((fixed_point / (1 << 53)).abs()) * 1000
-  digits.size == 3 and -allowed <= error <= allowed
+  scaled = i128.parse("{whole}{digits}") catch _ { return false }
+  scale = Int(10).pow(digits.size)
+  error = (scaled * 65_536 - i128(fixed_point) * scale).abs()
+  2 * error <= 65_536 and 2 * error < scale and cell.starts_with("-") == (fixed_point < 0)
+}
+
+test "every number from -1 to 1 can be told from its neighbors" {
+  for fixed_point in -one..=one { expect is_written(decimal(fixed_point), fixed_point) }
 }
 
 // Reads the listing back, cell by cell. The curve's column is compared with the answers that the
