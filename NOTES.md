@@ -20,4 +20,4 @@
 - Channels are blended as they're stored, with no gamma correction.
 - Entries may be listed in any order, or more than once. The list may be empty, and so may the palettes.
 - The listing says "capped" for any answer above `one`, even if it's below an earlier peak. An answer of exactly `one` has no note.
-- The listing rounds its numbers to three places, so a tiny correction can have a note beside two numbers that look the same, or beside -0.000. Past 2^53, the last places of a curve's answer are approximate.
+- The listing rounds its numbers to five places, so no two fixed-point values look the same.

@@ -30,12 +30,12 @@ fn main() {
 
 Its output begins with the preview:
 
-    frame  curve   used  note  [1]      [2]
-        0      -  0.000        #5fb4f0  #ff8000
-        1  0.063  0.063        #59a9e1  #ef7800
-        2  0.250  0.250        #4787b4  #bf6000
-        3  0.563  0.563        #2a4f69  #703800
-        4      -  1.000        #000000  #000000
+    frame    curve     used  note  [1]      [2]
+        0        -  0.00000        #5fb4f0  #ff8000
+        1  0.06250  0.06250        #59a9e1  #ef7800
+        2  0.25000  0.25000        #4787b4  #bf6000
+        3  0.56250  0.56250        #2a4f69  #703800
+        4        -  1.00000        #000000  #000000
 
 A fade with a `frame_count` of N has frames 0 to N. Those two are the start and the target, so the curve isn't asked about them, and its column has a dash. A `Color` has `red`, `green` and `blue` bytes, and smaller ranges, such as VGA's 0 to 63, work as they are.
 

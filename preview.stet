@@ -25,7 +25,14 @@ pub fn listing(plan: Plan) -> Text {
   unicode.format_table(rows, [:right, :right, :right])
 }
 
-fn decimal(fixed_point: Int) -> Text { (F64(fixed_point) / F64(one)).to_fixed(3) }
+// Five places are the fewest that tell any two fixed-point numbers apart. They never round up to a
+// whole number, since the largest part of one is 0.99998.
+fn decimal(fixed_point: Int) -> Text {
+  sign = if fixed_point < 0 { "-" } else { "" }
+  whole = (fixed_point / one).abs()
+  places = ((fixed_point % one).abs() * 100_000 + one / 2) / one
+  "{sign}{whole}.{places.zero_pad(5)}"
+}
 
 // Says how the curve was corrected on this frame, or is empty if it wasn't.
 fn note(frame: Frame) -> Str {

@@ -15,13 +15,13 @@ fn unruly_plan() -> Plan {
 
 test "a listing has each fading entry once, and notes where the curve was corrected" {
   expect listing(unruly_plan()).lines() == [
-    "frame   curve   used  note    [0]      [2]",
-    "    0       -  0.000          #000000  #ff8000",
-    "    1  -0.250  0.000  held    #000000  #ff8000",
-    "    2   0.500  0.500          #808080  #7f8020",
-    "    3   0.250  0.500  held    #808080  #7f8020",
-    "    4   1.500  1.000  capped  #ffffff  #008040",
-    "    5       -  1.000          #ffffff  #008040",
+    "frame     curve     used  note    [0]      [2]",
+    "    0         -  0.00000          #000000  #ff8000",
+    "    1  -0.25000  0.00000  held    #000000  #ff8000",
+    "    2   0.50000  0.50000          #808080  #7f8020",
+    "    3   0.25000  0.50000  held    #808080  #7f8020",
+    "    4   1.50000  1.00000  capped  #ffffff  #008040",
+    "    5         -  1.00000          #ffffff  #008040",
   ]
 }
 
@@ -35,11 +35,11 @@ test "a listing copes with no entries, and with a curve's wildest answers" {
   fade = Fade { start: [], target: [], frame_count: 3, entries: [] }
   plan = fade.plan(progress => if progress < one / 2 { Int.min_value() } else { Int.max_value() })
   expect listing(plan).lines() == [
-    "frame                 curve   used  note",
-    "    0                     -  0.000",
-    "    1  -140737488355328.000  0.000  held",
-    "    2   140737488355328.000  1.000  capped",
-    "    3                     -  1.000",
+    "frame                   curve     used  note",
+    "    0                       -  0.00000",
+    "    1  -140737488355328.00000  0.00000  held",
+    "    2   140737488355327.99998  1.00000  capped",
+    "    3                       -  1.00000",
   ]
 }
 
@@ -50,23 +50,23 @@ fn plan_with(start: [Color], target: [Color], entries: [Int], answers: [Int]) ->
   fade.plan(progress => answers[(progress * fade.frame_count).ceil_div(one) - 1])
 }
 
-test "a correction is noted even if it's too small to show in the numbers" {
+test "the smallest correction is noted, and shows in the numbers" {
   answers = [-1, 0, 1, one / 2, one / 2 - 1, one / 2, one + 1, one, one - 1, 2 * one, one + 1]
   expect listing(plan_with([], [], [], answers)).lines() == [
-    "frame   curve   used  note",
-    "    0       -  0.000",
-    "    1  -0.000  0.000  held",
-    "    2   0.000  0.000",
-    "    3   0.000  0.000",
-    "    4   0.500  0.500",
-    "    5   0.500  0.500  held",
-    "    6   0.500  0.500",
-    "    7   1.000  1.000  capped",
-    "    8   1.000  1.000",
-    "    9   1.000  1.000  held",
-    "   10   2.000  1.000  capped",
-    "   11   1.000  1.000  capped",
-    "   12       -  1.000",
+    "frame     curve     used  note",
+    "    0         -  0.00000",
+    "    1  -0.00002  0.00000  held",
+    "    2   0.00000  0.00000",
+    "    3   0.00002  0.00002",
+    "    4   0.50000  0.50000",
+    "    5   0.49998  0.50000  held",
+    "    6   0.50000  0.50000",
+    "    7   1.00002  1.00000  capped",
+    "    8   1.00000  1.00000",
+    "    9   0.99998  1.00000  held",
+    "   10   2.00000  1.00000  capped",
+    "   11   1.00002  1.00000  capped",
+    "   12         -  1.00000",
   ]
 }
 
