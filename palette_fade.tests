@@ -168,3 +168,12 @@ test "a fade with more frames than there are fractions still lands" {
   expect shown.size == 3 * one + 1 and shown.is_sorted()
   expect shown[0] == 0 and shown[3 * one / 2] == 128 and shown[3 * one] == 255
 }
+
+// If each repeat is worked out on each frame, this runs past the limit on a test's steps.
+test "a picture's pixels can be the entries, with no more work on each frame" {
+  start = List.filled_by(256, entry => Color.rgb(entry * 0x010101))
+  pixels = List.filled_by(1920 * 1080, pixel => pixel % 200)
+  fade = Fade { start, target: start.reversed(), frame_count: 3_600, entries: pixels }
+  once_each = Fade { ..fade, entries: pixels[..200] }
+  expect fade.plan(progress => progress).frames == once_each.plan(progress => progress).frames
+}
