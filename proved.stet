@@ -2,6 +2,7 @@
 //
 // A function that takes a closure is proved for the closures that the package gives it. These two
 // stand for any curve that a user could write.
+import cost
 import ./palette_fade { Fade, Fraction, Plan, Problem, one }
 
 // Every curve whose answer depends only on the progress is some table of answers.
@@ -14,6 +15,12 @@ pub fn plan_with_any_table(fade: Fade, answers: [Int]) -> Plan fails Problem {
     every number in 1..fade.frame_count {
       result.frames[number].requested == answers[number * one / fade.frame_count]
     }
+  }
+
+  // The work grows with the size of the fade plus the size of the plan, so a repeat in the list of
+  // entries isn't paid for on every frame.
+  claim if succeeds {
+    cost.steps() <= 10 * (fade.entries.size + (fade.frame_count + 1) * (fade.start.size + 1))
   }
 
   fade.plan(progress => answers[progress])
