@@ -164,6 +164,7 @@ fn Fade.follow(self, requests: [Int]) -> Plan {
   claim result.fade == self
   claim every number, frame in result.frames { frame.requested == requests[number] }
 
+  fading = @fading_entries()
   var frames = List<Frame>(), fraction: Fraction = 0
   for number, requested in requests {
     invariant frames.size == number and fraction == fraction_before(frames, number)
@@ -171,7 +172,7 @@ fn Fade.follow(self, requests: [Int]) -> Plan {
     invariant every frame in frames { @shows(frame.palette, frame.fraction) }
 
     fraction = requested.clamp(fraction, one)
-    frames.push(Frame { requested, fraction, palette: @palette_at(fraction) })
+    frames.push(Frame { requested, fraction, palette: @palette_at(fading, fraction) })
   }
 
   prove every number in 1..frames.size {
@@ -191,13 +192,42 @@ proof fn never_turns_back(start: Color, target: Color, earlier: Fraction, later:
   claim is_on_the_way(start.toward(target, later), start.toward(target, earlier), target)
 }
 
-// Each frame is worked out from the start palette, so rounding errors don't add up.
-fn Fade.palette_at(self, fraction: Fraction) -> List<Color> {
+// The entries that take part, once each and in order.
+internal fn Fade.fading_entries(self) -> List<Int> {
   proved require @is_valid()
+  claim every entry: Int { result.has(entry) == @entries.has(entry) }
+  claim result.size <= @start.size
+
+  var is_listed = List.filled(@start.size, false)
+  for done, entry in @entries {
+    invariant every at, is_set in is_listed { is_set == @entries[..done].has(at) }
+
+    is_listed[entry] = true
+  }
+
+  var fading = List<Int>()
+  for entry in 0..@start.size {
+    invariant every other: Int { fading.has(other) == (other < entry and @entries.has(other)) }
+
+    if is_listed[entry] { fading.push(entry) }
+  }
+
+  fading
+}
+
+// Each frame is worked out from the start palette, so rounding errors don't add up.
+fn Fade.palette_at(self, fading: [Int], fraction: Fraction) -> List<Color> {
+  proved require @is_valid()
+  proved require every entry: Int { fading.has(entry) == @entries.has(entry) }
   claim @shows(result, fraction)
 
   var palette = @start
-  for entry in @entries {
+  for done, entry in fading {
+    invariant palette.size == @start.size and every at, start in @start {
+      palette[at]
+        == if fading[..done].has(at) { start.toward(@target[at], fraction) } else { start }
+    }
+
     palette[entry] = @start[entry].toward(@target[entry], fraction)
   }
 

@@ -11,9 +11,7 @@ import ./palette_fade { Frame, Plan, one }
 // also has what the curve returned and what was used, with a note where those differ. The curve
 // isn't asked about the first or the final frame, so those have a dash in its column.
 pub fn listing(plan: Plan) -> Text {
-  var entries = plan.fade.entries.sorted()
-  entries.dedup()
-
+  entries = plan.fade.fading_entries()
   heading: List<Text> = ["frame", "curve", "used", "note"]
   var rows: List<List<Text>> = [heading + entries.map(entry => "[{entry}]")]
   for number, frame in plan.frames {
