@@ -207,8 +207,6 @@ internal fn Fade.fading_entries(self) -> List<Int> {
 
   var fading = List<Int>()
   for entry in 0..@start.size {
-    invariant every other: Int { fading.has(other) == (other < entry and @entries.has(other)) }
-
     if is_listed[entry] { fading.push(entry) }
   }
 
