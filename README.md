@@ -37,9 +37,9 @@ Its output begins with the preview:
         3  0.56250  0.56250        #2a4f69  #703800
         4        -  1.00000        #000000  #000000
 
-A fade with a `frame_count` of N has frames 0 to N. Those two are the start and the target, so the curve isn't asked about them, and its column has a dash. A `Color` has `red`, `green` and `blue` bytes, and smaller ranges, such as VGA's 0 to 63, work as they are.
+A fade with a `frame_count` of N has frames 0 to N. Those two are the start and the target, so the curve isn't asked about them, and its column has a dash. A `Color` has `red`, `green` and `blue` bytes, and smaller ranges, such as VGA's 0 to 63, can be planned as they are. `preview.svg` takes 255 as full brightness, so it draws those dark.
 
-`plan` fails with a `Problem` if the palettes differ in size, an entry isn't in them, or the frame count is outside 1 to `max_frame_count`. `fade.check()` tests the same things without planning. The whole plan is kept in memory, at about three bytes for each entry on each frame, so put your own limit on a frame count that comes from a stranger.
+`plan` fails with a `Problem` if the palettes differ in size, an entry isn't in them, or the frame count is outside 1 to `max_frame_count`. `fade.check()` tests the same things without planning. The whole plan is kept in memory, at three bytes for each of the palette's colors on each frame, plus 50 bytes or more for the frame. A fade that doesn't fit isn't refused: your program runs out of memory. So put your own limit on a frame count that comes from a stranger.
 
 ## Curves
 A curve takes the progress through the fade, from 0 to `one` (65,536), and returns how far the colors should have moved, on the same scale. `curves` has `linear`, `ease_in`, `ease_out` and `ease_in_out`. Any function or closure that changes nothing will do, such as a lookup in your own table:
@@ -76,6 +76,7 @@ Whatever the curve returns:
 - Each of those frames uses the curve's answer, held or capped as above, and each fading channel is the nearest whole value to that point, with a tie going toward the target.
 - A fade is refused only for the reasons above, and always for those. The `Problem` has the right numbers, and if there are several, it's the sizes first, then the frame count, then the first bad entry in your list.
 - Planning, the four curves and the previews can't panic, and planning always ends.
+- With a table for a curve, planning's work grows only with the length of your list of entries plus the size of the plan. A repeat isn't paid for on every frame.
 
 It's also proved that `Color.rgb` takes a number apart into the right bytes, and that the word which the listing picks for a frame is "held" or "capped" exactly when the curve was corrected that way, by however little. Putting that word in the table is only tested.
 
@@ -85,7 +86,7 @@ These are only tested:
 - The values of `one` and `max_frame_count`, which the proofs take from the code.
 - The four curves' shapes, and that they never turn back, at every progress.
 - How a color and a `Problem` are printed.
-- What the previews show, by reading them back for generated plans and for a palette of 256.
+- What the previews show, by reading them back for generated plans and for a palette of 256, and that the listing prints no two numbers alike.
 - The examples above, the demo, and that `stet add` reports nothing unproved.
 
 One thing is checked as your program runs: passing `Color.rgb` a number outside 0 to 0xffffff, or passing a `Fraction` outside 0 to `one`, panics in your code.

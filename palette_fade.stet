@@ -147,7 +147,8 @@ pub fn Fade.plan(self, curve: readonly fn(Fraction) -> Int) -> Plan fails Proble
 
   @check()
 
-  // With all the room taken at once, a count that's far too large fails before it fills memory.
+  // If even this list can't fit, the program runs out of memory here, without filling it first. The
+  // frames are much larger, and may still not fit.
   var requests = List<Int>()
   requests.reserve(@frame_count + 1)
   requests.push(0)
