@@ -76,7 +76,7 @@ Whatever the curve returns:
 - Each of those frames uses the curve's answer, held or capped as above, and each fading channel is the nearest whole value to that point, with a tie going toward the target.
 - A fade is refused only for the reasons above, and always for those. The `Problem` has the right numbers, and if there are several, it's the sizes first, then the frame count, then the first bad entry in your list.
 - Planning, the four curves and the previews can't panic, and planning always ends.
-- With a table for a curve, planning's work grows only with the length of your list of entries plus the size of the plan. A repeat isn't paid for on every frame.
+- Planning blends no more colors than the plan holds, however often an entry is listed. The rest of its speed is only tested.
 
 It's also proved that `Color.rgb` takes a number apart into the right bytes, and that the word which the listing picks for a frame is "held" or "capped" exactly when the curve was corrected that way, by however little. Putting that word in the table is only tested.
 

@@ -164,12 +164,14 @@ fn Fade.follow(self, requests: [Int]) -> Plan {
   proved require requests[0] == 0 and requests[@frame_count] == one
   claim result.fade == self
   claim every number, frame in result.frames { frame.requested == requests[number] }
+  claim Color.toward.calls.size <= requests.size * @start.size
 
   fading = @fading_entries()
   var frames = List<Frame>(), fraction: Fraction = 0
   for number, requested in requests {
     invariant frames.size == number and fraction == fraction_before(frames, number)
     invariant follows_requests(frames)
+    invariant Color.toward.calls.size <= number * @start.size
     invariant every frame in frames { @shows(frame.palette, frame.fraction) }
 
     fraction = requested.clamp(fraction, one)
@@ -219,6 +221,7 @@ fn Fade.palette_at(self, fading: [Int], fraction: Fraction) -> List<Color> {
   proved require @is_valid()
   proved require every entry: Int { fading.has(entry) == @entries.has(entry) }
   claim @shows(result, fraction)
+  claim Color.toward.calls.size == fading.size
 
   var palette = @start
   for done, entry in fading {

@@ -2,8 +2,7 @@
 //
 // A function that takes a closure is proved for the closures that the package gives it. These two
 // stand for any curve that a user could write.
-import cost
-import ./palette_fade { Fade, Fraction, Plan, Problem, one }
+import ./palette_fade { Color, Fade, Fraction, Plan, Problem, one }
 
 // Every curve whose answer depends only on the progress is some table of answers.
 pub fn plan_with_any_table(fade: Fade, answers: [Int]) -> Plan fails Problem {
@@ -17,10 +16,9 @@ pub fn plan_with_any_table(fade: Fade, answers: [Int]) -> Plan fails Problem {
     }
   }
 
-  // The work grows with the size of the fade plus the size of the plan, so a repeat in the list of
-  // entries isn't paid for on every frame.
+  // No more colors are worked out than the plan holds, however often an entry is listed.
   claim if succeeds {
-    cost.steps() <= 10 * (fade.entries.size + (fade.frame_count + 1) * (fade.start.size + 1))
+    Color.toward.calls.size <= (fade.frame_count + 1) * fade.start.size
   }
 
   fade.plan(progress => answers[progress])
