@@ -50,6 +50,12 @@ test "a problem says what to change" {
 
 fn reds(plan: Plan) -> List<u8> { plan.frames.map(frame => frame.palette[0].red) }
 
+fn expect_grays(plan: Plan, levels: [u8]) {
+  expect reds(plan) == levels
+  expect plan.frames.map(frame => frame.palette[0].green) == levels
+  expect plan.frames.map(frame => frame.palette[0].blue) == levels
+}
+
 // A curve that returns these values in turn, in a fade that has that many frames in between.
 fn value_at(values: [Int], progress: Fraction) -> Int {
   values[(progress * (values.size + 1)).ceil_div(one) - 1]
@@ -57,6 +63,19 @@ fn value_at(values: [Int], progress: Fraction) -> Int {
 
 test "a steady curve takes even steps" {
   expect reds(black_to_white(5).plan(progress => progress)) == [0, 51, 102, 153, 204, 255]
+}
+
+test "the plain lookup in a table takes each of its steps in turn" {
+  steps = [0, 10923, 21845, 32768, 43691, 54613, 65536]
+  fade = Fade { ..black_to_white(6), target: [Color.rgb(0x3c3c3c)] }
+  expect_grays(fade.plan(progress => steps[progress * 6 / one]), [0, 10, 20, 30, 40, 50, 60])
+}
+
+test "a steady curve's ties go toward the target, up or down" {
+  up = black_to_white(10)
+  down = Fade { ..up, start: [white], target: [black] }
+  expect_grays(up.plan(progress => progress), [0, 26, 51, 77, 102, 128, 153, 179, 204, 230, 255])
+  expect_grays(down.plan(progress => progress), [255, 229, 204, 178, 153, 127, 102, 76, 51, 25, 0])
 }
 
 test "a fade over one frame is a cut, and doesn't ask the curve" {
