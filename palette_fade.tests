@@ -71,6 +71,14 @@ test "the plain lookup in a table takes each of its steps in turn" {
   expect_grays(fade.plan(progress => steps[progress * 6 / one]), [0, 10, 20, 30, 40, 50, 60])
 }
 
+type TableFrames = Int where 1 <= it <= 65_536
+
+test "the plain lookup finds each frame's own step, in a table of any size" (count: TableFrames) {
+  steps = List.filled_by(count + 1, at => at)
+  frames = black_to_white(count).plan(progress => steps[progress * count / one]).frames
+  for number in 1..count { expect frames[number].requested == number }
+}
+
 test "a steady curve's ties go toward the target, up or down" {
   up = black_to_white(10)
   down = Fade { ..up, start: [white], target: [black] }

@@ -43,5 +43,15 @@ pub fn plan_with_any_answers(fade: Fade) -> Plan fails Problem {
     }
   }
 
+  // The plain lookup in a table with a value for each frame finds that frame's own step.
+  claim if succeeds and fade.frame_count <= 65_536 {
+    every earlier, call in AnyCurve.at.calls {
+      call.args.progress * fade.frame_count / one == earlier + 1
+    }
+  }
+
+  // However long the fade is, no frame in between is taken for the first or the final one.
+  claim every call in AnyCurve.at.calls { 0 < call.args.progress < one }
+
   fade.plan(progress => AnyCurve.at(progress))
 }
