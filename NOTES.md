@@ -1,7 +1,6 @@
 # Notes
 
 ## Open questions about the spec
-- **Should progress be rounded up?** It's rounded down. So with a table that has a value for each frame of 6, the plain lookup `steps[progress * 6 / one]` picks steps 0, 1, 3, 3 and 4, where 1 to 5 were meant, and a linear fade from 0 to 255 over 10 frames shows 25 for 25.5. README.md gives a lookup that works. Rounding up would mend both of these, but would change some values in existing fades.
 - **Should there be a practical limit on a plan's size?** There's none. `check` accepts 4,294,967,295 frames, which is -1 in 32 bits, and `plan` then stops the program for lack of memory. It also starts on 100 million frames of 256 colors, which need some 80 GB. A limit would turn those into a `Problem`, but the spec gives no number.
 
 ## Rules that must always hold
@@ -15,13 +14,14 @@
 8. Nothing in the package panics, unless memory runs out, so adding it to a project reports no unproved guard.
 9. Listing an entry more than once adds no work to each frame.
 10. The listing shows only answers that the curve gave.
+11. In a fade of up to 65,536 frames, the plain lookup in a table with a value for each frame, `steps[progress * frame_count / one]`, gives frame n the value at step n. Rules 1 to 3 still apply to that value.
 
 ## Other rules
 - A frame count of N gives frames 0 to N, so a count of 1 is a cut. A count of 0 is refused.
 - An entry outside the fade keeps its start color on the final frame too, and its target is ignored.
 - A curve that turns back holds the fade at its peak, until it passes that peak again.
 - The curve isn't asked about the final frame. So the listing has no note for a curve that stops short, and its numbers show the jump.
-- Frame n's progress is `n * one / frame_count`, rounded down.
+- Frame n of N has a progress of n × 65,536 / N, rounded up, but never more than 65,535, since 1.0 belongs to the final frame.
 - Channels are blended as they're stored, with no gamma correction.
 - Entries may be listed in any order, or more than once. The list may be empty, and so may the palettes.
 - The listing says "capped" for any answer above `one`, even if it's below an earlier peak. An answer of exactly `one` has no note.

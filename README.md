@@ -45,12 +45,11 @@ A fade with a `frame_count` of N has frames 0 to N. Those two are the start and 
 A curve takes the progress through the fade, from 0 to `one` (65,536), and returns how far the colors should have moved, on the same scale. `curves` has `linear`, `ease_in`, `ease_out` and `ease_in_out`. Any function or closure that changes nothing will do, such as a lookup in your own table:
 
 ```stet
-steps = [0, 4_000, 30_000, 60_000, 65_536]
-one = palette_fade.one
-plan = fade.plan(progress => steps[(progress * (steps.size - 1) + one / 2) / one])
+steps = [0, 2_000, 9_000, 30_000, 52_000, 62_000, 65_536]  // For frames 0 to 6.
+plan = fade.plan(progress => steps[progress * 6 / palette_fade.one])
 ```
 
-Adding `one / 2` picks the nearest step. Progress is rounded down, so without it a frame that should fall on a step could get the one before.
+Frame n of N has a progress of n × 65,536 / N, rounded up, but never more than 65,535. So in a fade of up to 65,536 frames, this lookup in a table with a value for each frame gives frame n the value at step n. Frames 0 and N are the start and the target, whatever the table has for them.
 
 A curve may return any Int. While it's below 0 or below its earlier peak, the fade is *held* where it is. Above `one`, it's *capped* at the target.
 
@@ -73,6 +72,7 @@ Whatever the curve returns:
 - From one frame to the next, no channel moves away from its target or passes it.
 - Entries that aren't in the fade keep their start colors on every frame.
 - The curve is called once for each frame between the first and the final one, in order, with that frame's progress, and never for a fade that's refused.
+- That progress is as given above, and is never 0 or `one`. In a fade of up to 65,536 frames, the plain lookup finds each of those frames' own step.
 - Each of those frames uses the curve's answer, held or capped as above, and each fading channel is the nearest whole value to that point, with a tie going toward the target.
 - A fade is refused only for the reasons above, and always for those. The `Problem` has the right numbers, and if there are several, it's the sizes first, then the frame count, then the first bad entry in your list.
 - Planning, the four curves and the previews can't panic, and planning always ends.

@@ -152,10 +152,18 @@ pub fn Fade.plan(self, curve: readonly fn(Fraction) -> Int) -> Plan fails Proble
   var requests = List<Int>()
   requests.reserve(@frame_count + 1)
   requests.push(0)
-  for number in 1..@frame_count { requests.push(curve(number * one / @frame_count)) }
+  for number in 1..@frame_count { requests.push(curve(progress_at(number, @frame_count))) }
   requests.push(one)
 
   @follow(requests)
+}
+
+// The progress of a frame between the first and the final one. It's rounded up, since a lookup in a
+// table rounds down, and would otherwise find the step before. `one` belongs to the final frame.
+fn progress_at(number: Int, frame_count: Int) -> Fraction {
+  require 0 < number < frame_count <= max_frame_count
+
+  min((number * one).ceil_div(frame_count), one - 1)
 }
 
 // Makes the plan from the fraction that's requested for each frame.

@@ -58,7 +58,7 @@ fn expect_grays(plan: Plan, levels: [u8]) {
 
 // A curve that returns these values in turn, in a fade that has that many frames in between.
 fn value_at(values: [Int], progress: Fraction) -> Int {
-  values[(progress * (values.size + 1)).ceil_div(one) - 1]
+  values[progress * (values.size + 1) / one - 1]
 }
 
 test "a steady curve takes even steps" {
@@ -188,6 +188,14 @@ test "the curve is asked once for each frame in between, in order" {
   for answer in [one / 2, 0, one * 3 / 4] { Dial.read_at.answer_next(answer) }
   expect reds(black_to_white(4).plan(progress => Dial.read_at(progress))) == [0, 128, 128, 191, 255]
   expect Dial.read_at.calls.map(call => call.args.progress) == [16384, 32768, 49152]
+}
+
+test "progress is rounded up, but stops short of one" {
+  asked = black_to_white(6).plan(progress => progress).frames.map(frame => frame.requested)
+  expect asked[1..6] == [10923, 21846, 32768, 43691, 54614]
+
+  frames = black_to_white(100_000).plan(progress => progress).frames
+  expect [1, 99_998, 99_999].map(number => frames[number].requested) == [1, 65_535, 65_535]
 }
 
 test "a fade with more frames than there are fractions still lands" {

@@ -47,7 +47,7 @@ test "a listing copes with no entries, and with a curve's wildest answers" {
 // one.
 fn plan_with(start: [Color], target: [Color], entries: [Int], answers: [Int]) -> Plan {
   fade = Fade { start, target, entries, frame_count: answers.size + 1 }
-  fade.plan(progress => answers[(progress * fade.frame_count).ceil_div(one) - 1])
+  fade.plan(progress => answers[progress * fade.frame_count / one - 1])
 }
 
 test "the smallest correction is noted, and shows in the numbers" {

@@ -4,6 +4,13 @@
 // stand for any curve that a user could write.
 import ./palette_fade { Color, Fade, Fraction, Plan, Problem, one }
 
+// Frame n of N has n × 65,536 / N, rounded up, but never more than 65,535.
+spec fn progress_of(number: Int, frame_count: Int) -> Int {
+  require frame_count > 0
+
+  min((number * 65_536 + frame_count - 1) / frame_count, 65_535)
+}
+
 // Every curve whose answer depends only on the progress is some table of answers.
 pub fn plan_with_any_table(fade: Fade, answers: [Int]) -> Plan fails Problem {
   require answers.size == one + 1
@@ -12,7 +19,7 @@ pub fn plan_with_any_table(fade: Fade, answers: [Int]) -> Plan fails Problem {
   // Each frame uses the curve's answer for that frame's progress.
   claim if succeeds {
     every number in 1..fade.frame_count {
-      result.frames[number].requested == answers[number * one / fade.frame_count]
+      result.frames[number].requested == answers[progress_of(number, fade.frame_count)]
     }
   }
 
@@ -38,7 +45,7 @@ pub fn plan_with_any_answers(fade: Fade) -> Plan fails Problem {
   claim if succeeds { AnyCurve.at.calls.size == fade.frame_count - 1 }
   claim if succeeds {
     every earlier, call in AnyCurve.at.calls {
-      call.args.progress == (earlier + 1) * one / fade.frame_count
+      call.args.progress == progress_of(earlier + 1, fade.frame_count)
         and call.result == result.frames[earlier + 1].requested
     }
   }

@@ -20,7 +20,7 @@ fn solid(color: Color) -> List<Color> { List.filled(day.size, color) }
 // A curve that's looked up in a table. It winds up below 0, falls back and overshoots.
 fn bounce(progress: Fraction) -> Int {
   percents = [0, -10, 15, 45, 70, 55, 65, 90, 115, 105, 100]
-  percents[(progress * (percents.size - 1) + one / 2) / one] * one / 100
+  percents[progress * (percents.size - 1) / one] * one / 100
 }
 
 fn plan_for(effect: Effect) -> Plan {

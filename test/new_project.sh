@@ -32,24 +32,23 @@ stet run > printed.txt 2> errors.txt || fail "the README's example doesn't run" 
 sed -n '/^    frame /,/^$/s/^    //p' "$package/README.md" > shown.txt
 head -n 6 printed.txt | cmp -s - shown.txt || fail "the README shows other output" printed.txt
 
-# Writes a program that runs these lines on a fade of 12 frames.
+# Writes a program that runs these lines on a fade of 6 frames.
 write_program() {
   cat > src/main.stet <<END
 import retro/palette_fade { Fade }
 
 fn main() {
-  fade = Fade { start: [], target: [], frame_count: 12, entries: [] }
+  fade = Fade { start: [], target: [], frame_count: 6, entries: [] }
 $1
 }
 END
 }
 
-# Its second one picks the nearest step on every frame.
+# Its second one gives each frame its own step.
 write_program "$(example 2 | sed 's/^/  /')
   Console.print(\"{plan.frames.map(frame => frame.requested)}\")"
 stet run > printed.txt 2> errors.txt || fail "the README's table doesn't run" errors.txt
-[ "$(cat printed.txt)" = \
-  "[0, 0, 4000, 4000, 4000, 30000, 30000, 30000, 60000, 60000, 60000, 65536, 65536]" ] ||
+[ "$(cat printed.txt)" = "[0, 2000, 9000, 30000, 52000, 62000, 65536]" ] ||
   fail "the README's table picks the wrong steps" printed.txt
 
 expect_refused() {
