@@ -16,6 +16,25 @@ test "a fade has at least one frame after frame zero, and few enough to count" {
   expect black_to_white(count).check() fails Problem.bad_frame_count(refused) and refused == count
 }
 
+test "a count above a million is refused" {
+  count = each(1_000_001, 4_294_967_295)
+  expect black_to_white(count).check() fails Problem.bad_frame_count(refused) and refused == count
+}
+
+fn first_entry_of(size: Size, frame_count: Int) -> Fade {
+  Fade {
+    start: List.filled(size, black),
+    target: List.filled(size, white),
+    frame_count,
+    entries: [0],
+  }
+}
+
+test "a plan of more than 100 million colors is refused, however few of them fade" {
+  first_entry_of(256, 390_624).check()
+  expect first_entry_of(256, 390_625).check() fails _
+}
+
 test "an entry outside the palette is refused" {
   expect Fade { ..black_to_white(4), entries: [0, 1] }.check() fails :no_such_entry(1)
   expect Fade { ..black_to_white(4), entries: [-1, 0] }.check() fails :no_such_entry(-1)
