@@ -98,6 +98,9 @@ pub type Plan { pub readonly fade: Fade, pub readonly frames: List<Frame> }
   claim @fade.is_valid() and @frames.size == @fade.frame_count + 1
   claim every frame in @frames { frame.palette.size == @fade.start.size }
 
+  // No plan is over the limits. They're written out here, so that this checks the constants too.
+  claim @frames.size <= 1_000_001 and @frames.size * @fade.start.size <= 100_000_000
+
   // Frame zero is the start palette.
   claim @frames[0].palette == @fade.start
 
