@@ -1,7 +1,6 @@
 # Notes
 
 ## Open questions about the spec
-- **Should there be a practical limit on a plan's size?** There's none. `check` accepts 4,294,967,295 frames, which is -1 in 32 bits, and `plan` then stops the program for lack of memory. It also starts on 100 million frames of 256 colors, which need some 80 GB. A limit would turn those into a `Problem`, but the spec gives no number.
 
 ## Rules that must always hold
 1. On frame zero, every entry is its start color.
@@ -9,7 +8,7 @@
 3. No channel ever moves away from its target or passes it, whatever the curve returns.
 4. An entry that isn't in the fade keeps its start color on every frame.
 5. A well-behaved curve is followed: each channel is as far along as the curve says, to the nearest whole value. A channel that falls exactly between two values takes the one nearer its target.
-6. A fade that makes sense is always planned, if it fits in memory, and one that doesn't is refused with the reason. If it has several problems, the palettes' sizes are reported first, then the frame count, and then the first bad entry.
+6. A fade that makes sense and is within both limits is always planned, and any other is refused with the reason. The frame count is from 1 to 1,000,000, and a plan holds at most 100,000,000 colors, counted as (frame count + 1) × the palette's size. Of several problems, the palettes' sizes are reported first, then the frame count, then the first bad entry, and then the plan's size. The check and planning refuse the same fades, without using the plan's memory.
 7. The curve is called once for each frame between the first and the final one, in order. It isn't called for those two, or for a fade that's refused.
 8. Nothing in the package panics, unless memory runs out, so adding it to a project reports no unproved guard.
 9. Listing an entry more than once adds no work to each frame.

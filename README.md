@@ -39,7 +39,16 @@ Its output begins with the preview:
 
 A fade with a `frame_count` of N has frames 0 to N. Those two are the start and the target, so the curve isn't asked about them, and its column has a dash. A `Color` has `red`, `green` and `blue` bytes, and smaller ranges, such as VGA's 0 to 63, can be planned as they are. `preview.svg` takes 255 as full brightness, so it draws those dark.
 
-`plan` fails with a `Problem` if the palettes differ in size, an entry isn't in them, or the frame count is outside 1 to `max_frame_count`. `fade.check()` tests the same things without planning. The whole plan is kept in memory, at three bytes for each of the palette's colors on each frame, plus 50 bytes or more for the frame. A fade that doesn't fit isn't refused: your program runs out of memory. So put your own limit on a frame count that comes from a stranger.
+`plan` fails with a `Problem` for the first of these that applies. `fade.check()` tests the same things without planning.
+
+| Problem | When |
+|-|-|
+| `:sizes_differ(start, target)` | The palettes differ in size |
+| `:bad_frame_count(count)` | The frame count is outside 1 to 1,000,000 (`max_frame_count`) |
+| `:no_such_entry(entry)` | An entry isn't in the palettes |
+| `:too_large(count, limit)` | The plan would hold more than 100,000,000 colors (`max_color_count`), counted as (frame count + 1) × the palette's size, whichever entries fade |
+
+The whole plan is kept in memory, at three bytes for each of the palette's colors on each frame, plus 50 bytes or more for the frame. The largest plan's frames need 300 to 480 MB, depending on the palette's size, and about 350 MB for a palette of 256. A plan also keeps a copy of its `Fade`, which only matters with millions of colors or entries: with 50 million of each, over one frame, the whole plan needs about 1 GB.
 
 ## Curves
 A curve takes the progress through the fade, from 0 to `one` (65,536), and returns how far the colors should have moved, on the same scale. `curves` has `linear`, `ease_in`, `ease_out` and `ease_in_out`. Any function or closure that changes nothing will do, such as a lookup in your own table:
@@ -74,16 +83,17 @@ Whatever the curve returns:
 - The curve is called once for each frame between the first and the final one, in order, with that frame's progress, and never for a fade that's refused.
 - That progress is as given above, and is never 0 or `one`. In a fade of up to 65,536 frames, the plain lookup finds each of those frames' own step.
 - Each of those frames uses the curve's answer, held or capped as above, and each fading channel is the nearest whole value to that point, with a tie going toward the target.
-- A fade is refused only for the reasons above, and always for those. The `Problem` has the right numbers, and if there are several, it's the sizes first, then the frame count, then the first bad entry in your list.
+- A fade is refused only for the reasons above, and always for those. That goes for both `check` and `plan`. The `Problem` has the right numbers, and if there are several, it's the first in that table, with the first bad entry in your list.
+- No plan is over either limit. `check` allocates no memory, and no frame is worked out for a fade that's refused.
 - Planning, the four curves and the previews can't panic, and planning always ends.
 - Planning blends no more colors than the plan holds, however often an entry is listed. The rest of its speed is only tested.
 
 It's also proved that `Color.rgb` takes a number apart into the right bytes, and that the word which the listing picks for a frame is "held" or "capped" exactly when the curve was corrected that way, by however little. Putting that word in the table is only tested.
 
-The proofs stop at your curve, which may itself panic or never return, and at memory, which a large plan or preview can run out of. They cover a curve that reads a port as well as one that doesn't (see proved.stet).
+The proofs stop at your curve, which may itself panic or never return, and at memory, which a plan within the limits, or its preview, can still run out of. They cover a curve that reads a port as well as one that doesn't (see proved.stet).
 
 These are only tested:
-- The values of `one` and `max_frame_count`, which the proofs take from the code.
+- That the largest plans can be made, in a built program. Their memory was measured by hand.
 - The four curves' shapes, and that they never turn back, at every progress.
 - How a color and a `Problem` are printed.
 - What the previews show, by reading them back for generated plans and for a palette of 256, and that the listing prints no two numbers alike.

@@ -15,8 +15,11 @@ pub type Fraction = fixed.Fraction
 // The fixed-point number 1.0.
 pub const one = fixed.one
 
-// The longest fade whose progress can be worked out in an Int. Memory runs out long before this.
-pub const max_frame_count: Int = Int.max_value() / one
+// The longest fade.
+pub const max_frame_count: Int = 1_000_000
+
+// The most colors that a plan may hold. Every frame has the whole palette, whichever entries fade.
+pub const max_color_count: Int = 100_000_000
 
 // What an author asks for.
 pub data Fade {
@@ -30,8 +33,13 @@ pub data Fade {
   entries: List<Int>,
 }
 
-// Why a fade can't be planned.
-pub type Problem = sizes_differ(Int, Int) | bad_frame_count(Int) | no_such_entry(Int)
+// Why a fade can't be planned. `too_large` has the number of colors that the plan would hold, which
+// may not fit in an Int, and then the limit.
+pub type Problem =
+  | sizes_differ(Int, Int)
+  | bad_frame_count(Int)
+  | no_such_entry(Int)
+  | too_large(i128, Int)
 
 pub Problem is Shown {
   fn text(self) -> Text {
@@ -41,6 +49,7 @@ pub Problem is Shown {
       :bad_frame_count(count) =>
         "the frame count is {count}, but has to be from 1 to {max_frame_count}"
       :no_such_entry(entry) => "the palettes have no entry {entry}"
+      :too_large(count, limit) => "the plan would hold {count} colors, but the limit is {limit}"
     }
   }
 }
@@ -49,6 +58,7 @@ pub Problem is Shown {
 pub fn Fade.check(self) fails Problem {
   claim succeeds == @is_valid()
   claim if fails problem { @is_first_problem(problem) }
+  claim never allocates
 
   // This follows from the first claim, but only a short claim removes guards without the prover.
   // Without it, adding the package to a project reports that `plan` may overflow.
@@ -59,24 +69,31 @@ pub fn Fade.check(self) fails Problem {
   for entry in @entries {
     if not (0 <= entry < @start.size) { fail :no_such_entry(entry) }
   }
+
+  color_count = i128(@frame_count + 1) * @start.size
+  if color_count > max_color_count { fail :too_large(color_count, max_color_count) }
 }
 
 pub spec fn Fade.is_valid(self) -> Bool {
   @start.size == @target.size
-    and 1 <= @frame_count <= max_frame_count
+    and 1 <= @frame_count <= 1_000_000
+    and (@frame_count + 1) * @start.size <= 100_000_000
     and every entry in @entries { 0 <= entry < @start.size }
 }
 
-// Whether a problem is the one to report: the sizes come first, then the frame count, and then the
-// first entry in the list that the palettes don't have.
+// Whether a problem is the one to report: the sizes come first, then the frame count, then the
+// first entry in the list that the palettes don't have, and then the plan's size.
 pub spec fn Fade.is_first_problem(self, problem: Problem) -> Bool {
   if @start.size != @target.size {
     problem is :sizes_differ(start, target) and start == @start.size and target == @target.size
-  } else if @frame_count < 1 or @frame_count > max_frame_count {
+  } else if @frame_count < 1 or @frame_count > 1_000_000 {
     problem is :bad_frame_count(count) and count == @frame_count
+  } else if @entries.first_where(listed => listed < 0 or listed >= @start.size) is some(first) {
+    problem is :no_such_entry(entry) and entry == first
   } else {
-    problem is :no_such_entry(entry)
-      and @entries.first_where(listed => listed < 0 or listed >= @start.size) == entry
+    problem is :too_large(count, limit)
+      and count == (@frame_count + 1) * @start.size
+      and limit == 100_000_000
   }
 }
 
@@ -147,11 +164,10 @@ pub fn Fade.plan(self, curve: readonly fn(Fraction) -> Int) -> Plan fails Proble
   claim succeeds == @is_valid()
   claim if succeeds { result.fade == self }
   claim if fails problem { @is_first_problem(problem) }
+  claim if fails { Fade.follow never called }
 
   @check()
 
-  // If even this list can't fit, the program runs out of memory here, without filling it first. The
-  // frames are much larger, and may still not fit.
   var requests = List<Int>()
   requests.reserve(@frame_count + 1)
   requests.push(0)

@@ -18,7 +18,13 @@ test "a fade has at least one frame after frame zero, and few enough to count" {
 
 test "a count above a million is refused" {
   count = each(1_000_001, 4_294_967_295)
-  expect black_to_white(count).check() fails Problem.bad_frame_count(refused) and refused == count
+  fade = black_to_white(count)
+  expect fade.check() fails Problem.bad_frame_count(refused) and refused == count
+  expect fade.plan(_ => panic("the curve was called")) fails Problem.bad_frame_count(_)
+}
+
+test "a count of a million is planned" {
+  expect black_to_white(1_000_000).plan(progress => progress).frames.size == 1_000_001
 }
 
 fn first_entry_of(size: Size, frame_count: Int) -> Fade {
@@ -32,7 +38,17 @@ fn first_entry_of(size: Size, frame_count: Int) -> Fade {
 
 test "a plan of more than 100 million colors is refused, however few of them fade" {
   first_entry_of(256, 390_624).check()
-  expect first_entry_of(256, 390_625).check() fails _
+  fade = first_entry_of(256, 390_625)
+  expect fade.check() fails :too_large(100_000_256, 100_000_000)
+  expect fade.plan(_ => panic("the curve was called")) fails :too_large(100_000_256, 100_000_000)
+  expect Fade { ..fade, entries: [] }.check() fails :too_large(100_000_256, 100_000_000)
+}
+
+test "a plan's size is reported after every other problem" {
+  fade = first_entry_of(256, 390_625)
+  expect Fade { ..fade, target: [white] }.check() fails :sizes_differ(256, 1)
+  expect Fade { ..fade, frame_count: 1_000_001 }.check() fails :bad_frame_count(1_000_001)
+  expect Fade { ..fade, entries: [0, 256] }.check() fails :no_such_entry(256)
 }
 
 test "an entry outside the palette is refused" {
@@ -63,8 +79,9 @@ test "of several bad entries, the first that's listed is reported, and not the l
 test "a problem says what to change" {
   expect "{Problem.sizes_differ(16, 4)}" == "the start palette's size is 16, but the target's is 4"
   expect "{Problem.no_such_entry(256)}" == "the palettes have no entry 256"
-  expect "{Problem.bad_frame_count(0)}"
-    == "the frame count is 0, but has to be from 1 to 140737488355327"
+  expect "{Problem.bad_frame_count(0)}" == "the frame count is 0, but has to be from 1 to 1000000"
+  expect "{Problem.too_large(100_000_256, 100_000_000)}"
+    == "the plan would hold 100000256 colors, but the limit is 100000000"
 }
 
 fn reds(plan: Plan) -> List<u8> { plan.frames.map(frame => frame.palette[0].red) }

@@ -1,8 +1,5 @@
-// Plans a far longer fade than a game would, over a full palette, and checks every value in it.
+// Plans the largest fades that the limits allow, and checks every value in them.
 import palette_fade { Color, Fade, Fraction, one }
-
-const palette_size = 256
-const frame_count = 60 * 60 * 60  // An hour, at 60 frames a second.
 
 // Climbs past both ends of its range, and keeps falling back on the way.
 fn sawtooth(progress: Fraction) -> Int { progress * 3 / 2 - one / 4 - progress % 1000 * 5 }
@@ -10,6 +7,11 @@ fn sawtooth(progress: Fraction) -> Int { progress * 3 / 2 - one / 4 - progress %
 fn is_between(value: u8, a: u8, b: u8) -> Bool { min(a, b) <= value <= max(a, b) }
 
 fn main() {
+  check_fade(256, 390_624)   // The most colors.
+  check_fade(99, 1_000_000)  // The most frames.
+}
+
+fn check_fade(palette_size: Size, frame_count: Int) {
   fade = Fade {
     start: List.filled_by(palette_size, entry => Color.rgb(entry * 0x010001)),
     target: List.filled_by(palette_size, entry => Color.rgb(0xff00ff - entry * 0x00ff01)),
