@@ -37,7 +37,7 @@ Its output begins with the preview:
         3  0.56250  0.56250        #2a4f69  #703800
         4        -  1.00000        #000000  #000000
 
-A fade with a `frame_count` of N has frames 0 to N. Those two are the start and the target, so the curve isn't asked about them, and its column has a dash. A `Color` has `red`, `green` and `blue` bytes, and smaller ranges, such as VGA's 0 to 63, can be planned as they are. `preview.svg` takes 255 as full brightness, so it draws those dark.
+A fade with a `frame_count` of N has frames 0 to N. Those two are the start and the target, so the curve isn't asked about them, and its column has a dash. A `Color` has `red`, `green` and `blue` bytes, and smaller ranges, such as VGA's 0 to 63, can be planned as they are. `preview.svg_scaled` draws those at their real brightness.
 
 `plan` fails with a `Problem` for the first of these that applies. `fade.check()` tests the same things without planning.
 
@@ -66,7 +66,10 @@ A curve may return any Int. While it's below 0 or below its earlier peak, the fa
 | Call | What it returns |
 |-|-|
 | `preview.listing(plan)` | A table of the fading entries on each frame, which notes where the curve was held or capped |
-| `preview.svg(plan)` | A picture of the whole palette, with a row for each frame |
+| `preview.svg(plan)` | A picture of the whole palette, with a row for each frame, where 255 is full brightness |
+| `preview.svg_scaled(plan, 63)` | The same picture, where the value that you give is full brightness |
+
+`svg_scaled` fails with `BadFullBrightness` unless that value is from 1 to 255. It draws a channel as value × 255 / full, to the nearest whole number with a half going up, and a value above full as 255. The plan and the listing keep your own values.
 
 demo/main.stet shows both, for fades named `blackout`, `flash`, `dusk` and `bounce`:
 
@@ -90,12 +93,14 @@ Whatever the curve returns:
 
 It's also proved that `Color.rgb` takes a number apart into the right bytes, and that the word which the listing picks for a frame is "held" or "capped" exactly when the curve was corrected that way, by however little. Putting that word in the table is only tested.
 
+For a picture, it's proved that a full brightness is refused exactly when it's outside 1 to 255, and that a channel is scaled as described above, which changes nothing at 255. Putting the scaled channels in the picture is only tested.
+
 The proofs stop at your curve, which may itself panic or never return, and at memory, which a plan within the limits, or its preview, can still run out of. They cover a curve that reads a port as well as one that doesn't (see proved.stet).
 
 These are only tested:
 - That the largest plans can be made, in a built program. Their memory was measured by hand.
 - The four curves' shapes, and that they never turn back, at every progress.
-- How a color and a `Problem` are printed.
+- How a color, a `Problem` and a `BadFullBrightness` are printed.
 - What the previews show, by reading them back for generated plans and for a palette of 256, and that the listing prints no two numbers alike.
 - The examples above, the demo, and that `stet add` reports nothing unproved.
 

@@ -5,7 +5,7 @@ pub module
 must not panic
 
 import unicode
-import ./palette_fade { Frame, Plan, one }
+import ./palette_fade { Color, Frame, Plan, one }
 
 // Lists the plan with a row for each frame, and a column for each entry that's in the fade. A row
 // also has what the curve returned and what was used, with a note where those differ. The curve
@@ -46,8 +46,30 @@ fn note(frame: Frame) -> Str {
 const swatch_size = 16
 
 // Draws the plan as an SVG file, with a row for each frame and a column for every entry of the
-// palette. Frame zero is at the top.
-pub fn svg(plan: Plan) -> Text {
+// palette. Frame zero is at the top, and a channel of 255 is full brightness.
+pub fn svg(plan: Plan) -> Text { draw(plan, 255) }
+
+// The channel value that means full brightness.
+type FullBrightness = Int where 1 <= it <= 255
+
+pub data BadFullBrightness { value: Int }
+
+pub BadFullBrightness is Shown {
+  fn text(self) -> Text {
+    "the full brightness is {@value}, but has to be from 1 to 255"
+  }
+}
+
+// Draws the same picture for a palette with a smaller range, such as VGA's, where 63 is full
+// brightness. It's apart from `svg` so that callers of that have no failure to handle.
+pub fn svg_scaled(plan: Plan, full_brightness: Int) -> Text fails BadFullBrightness {
+  claim succeeds == (1 <= full_brightness <= 255)
+
+  full = FullBrightness.of(full_brightness) else fail BadFullBrightness { value: full_brightness }
+  draw(plan, full)
+}
+
+fn draw(plan: Plan, full: FullBrightness) -> Text {
   columns = plan.fade.start.size
   rows = plan.frames.size
   var out = "<svg xmlns='http://www.w3.org/2000/svg' shape-rendering='crispEdges'"
@@ -55,9 +77,26 @@ pub fn svg(plan: Plan) -> Text {
   out.add(" viewBox='0 0 {columns} {rows}'>\n")
   for number, frame in plan.frames {
     for entry, color in frame.palette {
-      out.add("<rect x='{entry}' y='{number}' width='1' height='1' fill='{color}'/>\n")
+      fill = Color {
+        red: scale(color.red, full),
+        green: scale(color.green, full),
+        blue: scale(color.blue, full),
+      }
+
+      out.add("<rect x='{entry}' y='{number}' width='1' height='1' fill='{fill}'/>\n")
     }
   }
 
   out + "</svg>\n"
+}
+
+// Returns how bright a channel is drawn, from 0 to 255.
+fn scale(value: u8, full: FullBrightness) -> u8 {
+  // It's the nearest whole number to value × 255 / full, and a half goes up.
+  claim if value <= full { -full < 2 * (result * full - value * 255) <= full }
+  claim if value >= full { result == 255 }
+  claim if full == 255 { result == value }
+
+  if value > full { return 255 }
+  u8((Int(value) * 255 + full / 2) / full)
 }

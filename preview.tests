@@ -102,6 +102,38 @@ test "a picture has a square for every entry on every frame" {
   ]
 }
 
+fn fills(picture: Str) -> List<Text> {
+  picture.split('\'').filter(part => part.starts_with("#")).map(part => Text(part))
+}
+
+test "a VGA palette is drawn at its real brightness, and listed with its own values" {
+  start = Color { red: 63, green: 32, blue: 0 }
+  target = Color { red: 21, green: 42, blue: 64 }
+  plan = plan_with([start], [target], [0], [])
+  expect fills(svg_scaled(plan, 63)) == ["#ff8200", "#55aaff"]
+  expect fills(svg_scaled(plan, 255)) == ["#3f2000", "#152a40"]
+  expect fills(svg(plan)) == ["#3f2000", "#152a40"]
+  expect listing(plan).words().filter(word => word.starts_with("#")) == ["#3f2000", "#152a40"]
+}
+
+test "a channel that's scaled to a half goes up" {
+  color = Color { red: 0, green: 1, blue: 2 }
+  expect fills(svg_scaled(plan_with([color], [color], [], []), 2)) == ["#0080ff", "#0080ff"]
+}
+
+test "a full brightness outside 1 to 255 is refused, even with nothing to draw" {
+  full = each(0, 256, -1, 256 + 63, Int.min_value(), Int.max_value())
+  expect svg_scaled(plan_with([], [], [], []), full) fails BadFullBrightness { value }
+    and value == full
+}
+
+expect "{BadFullBrightness { value: 256 }}"
+  == "the full brightness is 256, but has to be from 1 to 255"
+
+test "a plain picture can be asked for by its function's name" {
+  expect [unruly_plan()].map(svg) == [svg_scaled(unruly_plan(), 255)]
+}
+
 fn hex_of(color: Color) -> Text {
   var out = "#"
   for channel in [color.red, color.green, color.blue] {
@@ -152,16 +184,25 @@ fn expect_listed(plan: Plan, answers: [Int]) {
   }
 }
 
-fn expect_drawn(plan: Plan) {
+// A plain version of the picture's scaling, in floats, where a half is exact.
+fn model_fill(color: Color, full: Int) -> Text {
+  levels = [color.red, color.green, color.blue].map(value => {
+    u8((F64(value) * 255.0 / F64(full)).round().to_int_clamped(0, 255))
+  })
+
+  hex_of(Color { red: levels[0], green: levels[1], blue: levels[2] })
+}
+
+fn expect_drawn(picture: Str, plan: Plan, full: Int) {
   columns = plan.fade.start.size
   rows = plan.fade.frame_count + 1
-  lines = svg(plan).lines()
+  lines = picture.lines()
   expect lines.size == columns * rows + 2 and lines.last() == "</svg>"
   expect lines[0].contains(" width='{columns * 16}' height='{rows * 16}'")
   expect lines[0].ends_with(" viewBox='0 0 {columns} {rows}'>")
   for at in 0..columns * rows {
     (x, y) = (at % columns, at / columns)
-    fill = hex_of(plan.frames[y].palette[x])
+    fill = model_fill(plan.frames[y].palette[x], full)
     expect lines[1 + at] == "<rect x='{x}' y='{y}' width='1' height='1' fill='{fill}'/>"
   }
 }
@@ -173,6 +214,7 @@ test "both previews show what was planned" (
   colors: List<(Color, Color)>,
   picks: List<u8>,
   curve: List<Answer>,
+  full: FullBrightness,
 ) {
   entries: List<Int> = if colors.is_empty() { [] } else { picks.map(pick => pick % colors.size) }
   answers = curve.map(answer => match answer {
@@ -182,7 +224,15 @@ test "both previews show what was planned" (
 
   plan = plan_with(colors.map(pair => pair.0), colors.map(pair => pair.1), entries, answers)
   expect_listed(plan, answers)
-  expect_drawn(plan)
+  expect_drawn(svg(plan), plan, 255)
+  expect_drawn(svg_scaled(plan, full), plan, full)
+}
+
+test "every value of each channel is drawn rightly, at every full brightness" {
+  colors =
+    List.filled_by(256, at => Color { red: u8(at), green: u8(255 - at), blue: u8((at + 85) % 256) })
+  plan = plan_with(colors, colors, [], [])
+  for full in 1..=255 { expect_drawn(svg_scaled(plan, full), plan, full) }
 }
 
 test "neither preview leaves out any of a full palette, or of a long fade" {
@@ -192,5 +242,5 @@ test "neither preview leaves out any of a full palette, or of a long fade" {
   answers = List.filled_by(frame_count - 1, at => (at + 1) * one / frame_count)
   plan = plan_with(start, start.reversed(), entries, answers)
   expect_listed(plan, answers)
-  expect_drawn(plan)
+  expect_drawn(svg(plan), plan, 255)
 }

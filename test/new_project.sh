@@ -32,10 +32,10 @@ stet run > printed.txt 2> errors.txt || fail "the README's example doesn't run" 
 sed -n '/^    frame /,/^$/s/^    //p' "$package/README.md" > shown.txt
 head -n 6 printed.txt | cmp -s - shown.txt || fail "the README shows other output" printed.txt
 
-# Writes a program that runs these lines on a fade of 6 frames.
+# Writes a program that runs these lines on a fade of 6 frames, with any further imports.
 write_program() {
   cat > src/main.stet <<END
-import retro/palette_fade { Fade }
+import retro/palette_fade { Fade }${2:-}
 
 fn main() {
   fade = Fade { start: [], target: [], frame_count: 6, entries: [] }
@@ -50,6 +50,14 @@ write_program "$(example 2 | sed 's/^/  /')
 stet run > printed.txt 2> errors.txt || fail "the README's table doesn't run" errors.txt
 [ "$(cat printed.txt)" = "[0, 2000, 9000, 30000, 52000, 62000, 65536]" ] ||
   fail "the README's table picks the wrong steps" printed.txt
+
+# A user can scale a picture, and is told why a full brightness is refused.
+write_program '  plan = fade.plan(progress => progress)
+  _ = preview.svg_scaled(plan, 63)
+  _ = preview.svg_scaled(plan, 0) catch e { Console.print("{e}") }' '
+import retro/palette_fade/preview'
+stet run > printed.txt 2> errors.txt || fail "a scaled picture doesn't run" errors.txt
+grep -q '^the full brightness is 0,' printed.txt || fail "the reason isn't given" printed.txt
 
 expect_refused() {
   write_program "$2"
