@@ -1,6 +1,7 @@
 # Notes
 
 ## Open questions about the spec
+- **Should a preview have a limit of its own?** It has none, since the limits that were given are for plans. The largest plan of 256 colors needs about 350 MB, but its listing needs about 5 GB and its picture 13 GB, so a preview can still stop a program for lack of memory.
 
 ## Rules that must always hold
 1. On frame zero, every entry is its start color.
@@ -13,7 +14,7 @@
 8. Nothing in the package panics, unless memory runs out, so adding it to a project reports no unproved guard.
 9. Listing an entry more than once adds no work to each frame.
 10. The listing shows only answers that the curve gave.
-11. In a fade of up to 65,536 frames, the plain lookup in a table with a value for each frame, `steps[progress * frame_count / one]`, gives frame n the value at step n. Rules 1 to 3 still apply to that value.
+11. In a fade of up to 65,536 frames, the plain lookup in a table with a value for each frame, `steps[progress * frame_count / one]`, gives frame n the value at step n. Rules 1 to 3 come first, so frames 0 and N are the start and the target whatever the table has for them.
 
 ## Other rules
 - A frame count of N gives frames 0 to N, so a count of 1 is a cut. A count of 0 is refused.

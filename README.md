@@ -71,7 +71,9 @@ A curve may return any Int. While it's below 0 or below its earlier peak, the fa
 
 `svg_scaled` fails with `BadFullBrightness` unless that value is from 1 to 255. It draws a channel as value × 255 / full, to the nearest whole number with a half going up, and a value above full as 255. The plan and the listing keep your own values.
 
-demo/main.stet shows both, for fades named `blackout`, `flash`, `dusk` and `bounce`:
+A preview needs far more memory than its plan. For the largest plan of 256 colors, that's about 5 GB for the listing if they all fade, and 13 GB for the picture.
+
+demo/main.stet shows the listing and the picture, for fades named `blackout`, `flash`, `dusk` and `bounce`:
 
     stet build demo/main.stet -o tmp/demo
     tmp/demo bounce
