@@ -1,9 +1,11 @@
 # Notes
 
 ## Open questions about the spec
-- **Should a preview have a limit of its own?** It has none, since the limits that were given are for plans. The largest plan of 256 colors needs about 350 MB, but its listing needs about 5 GB and its picture 13 GB, so a preview can still stop a program for lack of memory.
+None.
 
 ## Rules that must always hold
+Rules 1 to 7 are for a single fade, 8 to 11 for a cue as well, and the rest for a timeline.
+
 1. On frame zero, every entry is its start color.
 2. On the final frame, every entry in the fade is exactly its target color, whatever the curve returns.
 3. No channel ever moves away from its target or passes it, whatever the curve returns.
@@ -15,6 +17,14 @@
 9. Listing an entry more than once adds no work to each frame.
 10. The listing shows only answers that the curve gave.
 11. In a fade of up to 65,536 frames, the plain lookup in a table with a value for each frame, `steps[progress * frame_count / one]`, gives frame n the value at step n. Rules 1 to 3 come first, so frames 0 and N are the start and the target whatever the table has for them.
+12. Whatever the curves return, frame 0 is the start palette, each cue lands exactly on its target on its last frame, and during a cue no channel of its entries turns back or passes that target.
+13. An entry changes only during a cue that lists it. It then takes exactly the colors that a single fade would give it, from its color on the cue's beginning frame, whatever other cues there are.
+14. A valid timeline is always planned, and any other is refused with the reason. The check and planning refuse the same timelines, without asking a curve or using the plan's memory. The reason is the first of these:
+    - The timeline's frame count is outside 1 to 1,000,000.
+    - A cue is bad. It's the first such cue, with its first problem: its target's size, its count, its being outside the timeline, and then its first bad entry.
+    - The plan would hold more than 100,000,000 colors, counted as in rule 6.
+    - Two cues share an entry, and overlap by more than the frame where they meet. It's the first cue that clashes with one listed before it, the first of those, and the lowest entry that they share.
+15. A cue's curve is asked as in rule 7, unless the cue has no entries. Then it's never asked.
 
 ## Other rules
 - A frame count of N gives frames 0 to N, so a count of 1 is a cut. A count of 0 is refused.
@@ -27,3 +37,7 @@
 - The listing says "capped" for any answer above `one`, even if it's below an earlier peak. An answer of exactly `one` has no note.
 - The listing rounds its numbers to five places, so no two fixed-point values look the same.
 - The picture can be told which channel value means full brightness, from 1 to 255, and any other is refused. If it isn't told, that's 255. A channel is drawn as value × 255 / full, to the nearest whole number with a half going up, and as 255 if it's above full. The plan and the listing keep the author's own values.
+- No preview has a limit of its own, since previews aren't shipped.
+- A cue with no entries never clashes, but is refused for its target, its count or its frames as any other is.
+- A timeline's listing has a column for each entry that any cue lists, in order. Its note names each cue that's held or capped on that frame, in order of number.
+- A timeline of 36,000 frames, 256 entries and 2,000 cues is planned within about a second. There's no limit on the number of cues.
