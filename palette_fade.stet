@@ -6,6 +6,7 @@ must be proved
 must not panic
 
 import ./color
+import ./entry_lists
 import ./fixed
 
 pub type Color = color.Color
@@ -228,19 +229,7 @@ internal fn Fade.fading_entries(self) -> List<Int> {
   claim every entry: Int { result.has(entry) == @entries.has(entry) }
   claim result.size <= @start.size
 
-  var is_listed = List.filled(@start.size, false)
-  for done, entry in @entries {
-    invariant every at, is_set in is_listed { is_set == @entries[..done].has(at) }
-
-    is_listed[entry] = true
-  }
-
-  var fading = List<Int>()
-  for entry in 0..@start.size {
-    if is_listed[entry] { fading.push(entry) }
-  }
-
-  fading
+  entry_lists.once_each(@entries, @start.size)
 }
 
 // Each frame is worked out from the start palette, so rounding errors don't add up.
