@@ -5,6 +5,7 @@ pub module
 must be proved
 must not panic
 
+import ./entry_lists
 import ./palette_fade { Color, Fraction, Problem, max_color_count, max_frame_count }
 
 // One fade on a timeline. It starts from the colors that its entries have on its beginning frame.
@@ -34,8 +35,13 @@ pub data Timeline {
 }
 
 // Why a timeline can't be planned. `bad_cue` has the cue's number, and `too_large` is as for a
-// single fade.
-pub type TimelineProblem = bad_frame_count(Int) | bad_cue(Int, CueProblem) | too_large(i128, Int)
+// single fade. `clash` has a cue, the one listed before it that it clashes with, and an entry that
+// they share.
+pub type TimelineProblem =
+  | bad_frame_count(Int)
+  | bad_cue(Int, CueProblem)
+  | too_large(i128, Int)
+  | clash(Int, Int, Int)
 
 // What's wrong with a cue. `outside_timeline` has the cue's beginning frame, its last frame, which
 // may not fit in an Int, and the timeline's final frame.
@@ -51,6 +57,7 @@ pub TimelineProblem is Shown {
       :bad_frame_count(count) => "{Problem.bad_frame_count(count)}"
       :bad_cue(number, problem) => "cue {number}: {problem}"
       :too_large(count, limit) => "{Problem.too_large(count, limit)}"
+      :clash(later, earlier, entry) => "cue {later} clashes with cue {earlier} on entry {entry}"
     }
   }
 }
@@ -78,6 +85,10 @@ pub fn Timeline.check(self) fails TimelineProblem {
 
   color_count = i128(@frame_count + 1) * @start.size
   if color_count > max_color_count { fail :too_large(color_count, max_color_count) }
+
+  if @has_clash(@cues.size) {
+    @check_against_earlier(@cues.size.partition_point(number => not @has_clash(number + 1)))
+  }
 }
 
 fn Timeline.problem_with(self, cue: Cue) -> CueProblem? {
@@ -93,3 +104,39 @@ fn Timeline.problem_with(self, cue: Cue) -> CueProblem? {
 
   none
 }
+
+// Whether any two of the first `count` cues clash. It takes them in order of time, since a long
+// show has too many cues to compare every pair.
+fn Timeline.has_clash(self, count: Size) -> Bool {
+  var busy_until = List.filled(@start.size, u32(0))
+  for number in @in_time_order(count) {
+    cue = @cues[number]
+    if cue.entries.any(entry => busy_until[entry] > cue.begin) { return true }
+    for entry in cue.entries { busy_until[entry] = u32(cue.end()) }
+  }
+
+  false
+}
+
+// Returns the numbers of the first `count` cues, in order of their beginning frames.
+fn Timeline.in_time_order(self, count: Size) -> List<Int> {
+  var numbers = List.filled_by(count, number => number)
+  numbers.sort_by_int(number => @cues[number].begin)
+  numbers
+}
+
+// Fails if a cue clashes with one that's listed before it.
+fn Timeline.check_against_earlier(self, later: Int) fails TimelineProblem {
+  cue = @cues[later]
+  is_listed = entry_lists.marks(cue.entries, @start.size)
+  for earlier in 0..later {
+    other = @cues[earlier]
+    if other.end() <= cue.begin or cue.end() <= other.begin { continue }
+    if other.entries.filter(entry => is_listed[entry]).min() is some(lowest) {
+      fail :clash(later, earlier, lowest)
+    }
+  }
+}
+
+// The cue's last frame.
+fn Cue.end(self) -> Int { @begin + @frame_count }

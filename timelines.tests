@@ -49,7 +49,7 @@ test "the first bad cue is reported, even if it has no entries" {
   expect refusal(ten_frames(cues)) == :bad_cue(1, :outside_timeline(9, 11, 10))
 }
 
-test "a plan of more than 100 million colors is refused, after any bad cue" {
+test "a plan of more than 100 million colors is refused, after a bad cue and before a clash" {
   start = List.filled(256, Color.rgb(0))
   Timeline { start, frame_count: 390_624, cues: [] }.check()
   Timeline { start: start[..100], frame_count: 999_999, cues: [] }.check()
@@ -61,7 +61,71 @@ test "a plan of more than 100 million colors is refused, after any bad cue" {
     == :bad_cue(1, :no_such_entry(256))
 }
 
+test "cues that share an entry may meet, but not overlap" {
+  var cues: List<Cue> = [
+    silent_cue(0, 4, [0]),
+    silent_cue(6, 4, [3, 2, 1]),
+    silent_cue(4, 2, [0, 1, 2, 3]),
+  ]
+  ten_frames(cues).check()
+
+  cues.push(silent_cue(3, 4, [3, 2]))
+  expect refusal(ten_frames(cues)) == :clash(3, 1, 2)
+  expect refusal(Timeline { ..ten_frames(cues), frame_count: 9 })
+    == :bad_cue(1, :outside_timeline(6, 10, 9))
+}
+
+test "the clash that's reported is the first as listed, and not the first in time" {
+  cues = [
+    silent_cue(7, 3, [1]),
+    silent_cue(0, 5, [0]),
+    silent_cue(8, 1, [1]),
+    silent_cue(0, 1, [0]),
+  ]
+  expect refusal(ten_frames(cues)) == :clash(2, 0, 1)
+}
+
+test "a cue doesn't clash with itself, or with one that has no entries" {
+  ten_frames([silent_cue(0, 5, [1, 1]), silent_cue(0, 5, []), silent_cue(0, 5, [])]).check()
+}
+
+type Entry = Int where 0 <= it < 4
+type Begin = Int where 0 <= it < 10
+type Length = Int where 1 <= it <= 4
+type Span { begin: Begin, length: Length, entries: List<Entry> }
+
+fn Span.cue(self) -> Cue {
+  silent_cue(@begin, min(@length, 10 - @begin), @entries.map(entry => Int(entry)))
+}
+
+// A plain version, which looks for a frame on which two cues would both move an entry.
+fn model_clash(cues: [Cue]) -> TimelineProblem? {
+  for later, cue in cues {
+    for earlier, other in cues[..later] {
+      for entry in 0..4 {
+        for frame in 1..=10 {
+          if moves(cue, entry, frame) and moves(other, entry, frame) {
+            return :clash(later, earlier, entry)
+          }
+        }
+      }
+    }
+  }
+
+  none
+}
+
+fn moves(cue: Cue, entry: Int, frame: Int) -> Bool {
+  cue.entries.has(entry) and cue.begin < frame <= cue.begin + cue.frame_count
+}
+
+test "the check finds the same clash as a plain model" (spans: List<Span>) {
+  cues = spans.map(span => span.cue())
+  expect refusal(ten_frames(cues)) == model_clash(cues)
+}
+
 test "a problem says what to change" {
+  expect "{TimelineProblem.clash(3, 1, 2)}" == "cue 3 clashes with cue 1 on entry 2"
   expect "{TimelineProblem.bad_frame_count(0)}"
     == "the frame count is 0, but has to be from 1 to 1000000"
   expect "{TimelineProblem.too_large(100_000_256, 100_000_000)}"
