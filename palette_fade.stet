@@ -180,7 +180,7 @@ pub fn Fade.plan(self, curve: readonly fn(Fraction) -> Int) -> Plan fails Proble
 
 // The progress of a frame between the first and the final one. It's rounded up, since a lookup in a
 // table rounds down, and would otherwise find the step before. `one` belongs to the final frame.
-fn progress_at(number: Int, frame_count: Int) -> Fraction {
+internal fn progress_at(number: Int, frame_count: Int) -> Fraction {
   require 0 < number < frame_count <= max_frame_count
 
   min((number * one).ceil_div(frame_count), one - 1)

@@ -6,7 +6,9 @@ must be proved
 must not panic
 
 import ./entry_lists
-import ./palette_fade { Color, Fraction, Problem, max_color_count, max_frame_count }
+import ./palette_fade {
+  Color, Fraction, Problem, max_color_count, max_frame_count, one, progress_at,
+}
 
 // One fade on a timeline. It starts from the colors that its entries have on its beginning frame.
 pub data Cue {
@@ -76,7 +78,7 @@ pub CueProblem is Shown {
   }
 }
 
-// Fails if the timeline can't be planned.
+// Fails if the timeline can't be planned. Planning makes this check too.
 pub fn Timeline.check(self) fails TimelineProblem {
   if not (1 <= @frame_count <= max_frame_count) { fail :bad_frame_count(@frame_count) }
   for number, cue in @cues {
@@ -140,3 +142,109 @@ fn Timeline.check_against_earlier(self, later: Int) fails TimelineProblem {
 
 // The cue's last frame.
 fn Cue.end(self) -> Int { @begin + @frame_count }
+
+// A timeline's frames.
+pub type TimelinePlan {
+  pub readonly timeline: Timeline,
+
+  // The whole palette for each frame, from frame zero to the final one, ready to be copied in.
+  pub readonly palettes: List<List<Color>>,
+
+  // There's one for each cue.
+  internal readonly runs: List<Run>,
+}
+
+// What a cue does. Its steps are its frames, counted from its beginning. A cue with no entries has
+// no steps.
+internal data Run {
+  // The cue's entries, once each.
+  entries: List<Int>,
+
+  // How far the cue has gone on each step, and whether that's what its curve asked for. A plan may
+  // have as many steps as colors, so these are kept small.
+  fractions: List<SmallFraction>,
+  corrections: List<Correction>,
+}
+
+internal type SmallFraction = u32 where it <= one
+internal type Correction = obeyed | held | capped
+
+// Works out every frame of the timeline. Each cue's curve is asked and corrected just as in
+// `Fade.plan`, unless the cue has no entries.
+pub fn Timeline.plan(self) -> TimelinePlan fails TimelineProblem {
+  @check()
+  @follow(@cues.map(cue => cue.run()))
+}
+
+fn Cue.run(self) -> Run {
+  var run = Run {
+    entries: entry_lists.once_each(@entries, @target.size),
+    fractions: [],
+    corrections: [],
+  }
+
+  if @entries.is_empty() { return run }
+
+  run.fractions.reserve(@frame_count + 1)
+  run.corrections.reserve(@frame_count + 1)
+  var fraction: Fraction = 0
+  for step in 0..=@frame_count {
+    requested = @request(step)
+    fraction = requested.clamp(fraction, one)
+    run.fractions.push(u32(fraction))
+    run.corrections.push(
+      if requested < fraction { :held } else if requested > fraction { :capped } else { :obeyed }
+    )
+  }
+
+  run
+}
+
+// How far the cue should have gone on a step. The curve isn't asked about the first or the last.
+fn Cue.request(self, step: Int) -> Int {
+  if step == 0 { return 0 }
+  if step == @frame_count { one } else { @curve(progress_at(step, @frame_count)) }
+}
+
+// Makes the plan from each cue's run. A frame only looks at the cues that are running on it.
+fn Timeline.follow(self, take runs: List<Run>) -> TimelinePlan {
+  beginning_on = @cues_by_beginning()
+  var palettes: List<List<Color>> = [@start], running = List<Int>()
+  for previous in 0..@frame_count {
+    running.retain(number => @cues[number].end() > previous)
+    running.extend(beginning_on[previous])
+    palettes.push(@next_palette(palettes, runs, running))
+  }
+
+  TimelinePlan { timeline: self, palettes, runs }
+}
+
+// Returns the numbers of the cues that begin on each frame, apart from those with no entries.
+fn Timeline.cues_by_beginning(self) -> List<List<Int>> {
+  var beginning_on = List.filled(@frame_count, List<Int>())
+  for number, cue in @cues {
+    if not cue.entries.is_empty() { beginning_on[cue.begin].push(number) }
+  }
+
+  beginning_on
+}
+
+// Each color is worked out from the cue's beginning frame, so rounding errors don't add up.
+fn Timeline.next_palette(
+  self,
+  palettes: [List<Color>],
+  runs: [Run],
+  running: [Int],
+) -> List<Color> {
+  var palette = palettes[palettes.size - 1]
+  for number in running {
+    cue = @cues[number]
+    start = palettes[cue.begin]
+    fraction = runs[number].fractions[palettes.size - cue.begin]
+    for entry in runs[number].entries {
+      palette[entry] = start[entry].toward(cue.target[entry], fraction)
+    }
+  }
+
+  palette
+}
