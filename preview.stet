@@ -6,6 +6,7 @@ must not panic
 
 import unicode
 import ./palette_fade { Color, Frame, Plan, one }
+import ./timelines { TimelinePlan }
 
 // Lists the plan with a row for each frame, and a column for each entry that's in the fade. A row
 // also has what the curve returned and what was used, with a note where those differ. The curve
@@ -69,25 +70,46 @@ pub fn svg_scaled(plan: Plan, full_brightness: Int) -> Text fails BadFullBrightn
   draw(plan, full)
 }
 
+// Draws a timeline's plan as `svg` draws a single fade's.
+pub fn timeline_svg(plan: TimelinePlan) -> Text { draw_timeline(plan, 255) }
+
+// Draws a timeline's plan as `svg_scaled` draws a single fade's.
+pub fn timeline_svg_scaled(plan: TimelinePlan, full_brightness: Int) -> Text
+    fails BadFullBrightness {
+  claim succeeds == (1 <= full_brightness <= 255)
+
+  full = FullBrightness.of(full_brightness) else fail BadFullBrightness { value: full_brightness }
+  draw_timeline(plan, full)
+}
+
 fn draw(plan: Plan, full: FullBrightness) -> Text {
-  columns = plan.fade.start.size
-  rows = plan.frames.size
+  var out = opening_tag(plan.fade.start.size, plan.frames.size)
+  for number, frame in plan.frames { add_row(edit out, number, frame.palette, full) }
+  out + "</svg>\n"
+}
+
+fn draw_timeline(plan: TimelinePlan, full: FullBrightness) -> Text {
+  var out = opening_tag(plan.timeline.start.size, plan.palettes.size)
+  for number, palette in plan.palettes { add_row(edit out, number, palette, full) }
+  out + "</svg>\n"
+}
+
+fn opening_tag(columns: Size, rows: Size) -> Text {
   var out = "<svg xmlns='http://www.w3.org/2000/svg' shape-rendering='crispEdges'"
   out.add(" width='{columns * swatch_size}' height='{rows * swatch_size}'")
-  out.add(" viewBox='0 0 {columns} {rows}'>\n")
-  for number, frame in plan.frames {
-    for entry, color in frame.palette {
-      fill = Color {
-        red: scale(color.red, full),
-        green: scale(color.green, full),
-        blue: scale(color.blue, full),
-      }
+  out + " viewBox='0 0 {columns} {rows}'>\n"
+}
 
-      out.add("<rect x='{entry}' y='{number}' width='1' height='1' fill='{fill}'/>\n")
+fn add_row(edit out: Text, number: Int, palette: [Color], full: FullBrightness) {
+  for entry, color in palette {
+    fill = Color {
+      red: scale(color.red, full),
+      green: scale(color.green, full),
+      blue: scale(color.blue, full),
     }
-  }
 
-  out + "</svg>\n"
+    out.add("<rect x='{entry}' y='{number}' width='1' height='1' fill='{fill}'/>\n")
+  }
 }
 
 // Returns how bright a channel is drawn, from 0 to 255.

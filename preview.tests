@@ -1,4 +1,6 @@
+import ./curves
 import ./palette_fade { Color, Fade, Fraction }
+import ./timelines { Cue, Timeline }
 
 // Its curve dips below zero, turns back and then overshoots.
 fn unruly_plan() -> Plan {
@@ -243,4 +245,54 @@ test "neither preview leaves out any of a full palette, or of a long fade" {
   plan = plan_with(start, start.reversed(), entries, answers)
   expect_listed(plan, answers)
   expect_drawn(svg(plan), plan, 255)
+}
+
+fn gray(level: u8) -> Color { Color { red: level, green: level, blue: level } }
+
+// Two cues run at once, and entry 2 is in neither.
+fn two_at_once() -> TimelinePlan {
+  first = Cue { begin: 0, frame_count: 4, target: [gray(0); 3], entries: [0], curve: curves.linear }
+  second = Cue {
+    begin: 2,
+    frame_count: 4,
+    target: [gray(160); 3],
+    entries: [1, 1],
+    curve: curves.ease_in,
+  }
+
+  Timeline { start: [gray(100), gray(0), gray(7)], frame_count: 6, cues: [first, second] }.plan()
+}
+
+test "a timeline's picture has every entry on every frame, even one that no cue lists" {
+  rows: [[u8; 3]; 7] = [
+    [100, 0, 7],
+    [75, 0, 7],
+    [50, 0, 7],
+    [25, 10, 7],
+    [0, 40, 7],
+    [0, 90, 7],
+    [0, 160, 7],
+  ]
+  expect fills(timeline_svg(two_at_once()))
+    == rows.flat_map(row => row.map(level => hex_of(gray(level))))
+}
+
+test "a timeline of one cue is drawn just as that single fade is" (
+  colors: List<(Color, Color)>,
+  full: FullBrightness,
+) {
+  start = colors.map(pair => pair.0)
+  target = colors.map(pair => pair.1)
+  entries = List.filled_by(colors.size / 2, at => at * 2)
+  single = Fade { start, target, frame_count: 3, entries }.plan(curves.ease_in)
+  cue = Cue { begin: 0, frame_count: 3, target, entries, curve: curves.ease_in }
+  plan = Timeline { start, frame_count: 3, cues: [cue] }.plan()
+  expect timeline_svg(plan) == svg(single)
+  expect timeline_svg_scaled(plan, full) == svg_scaled(single, full)
+}
+
+test "a timeline's picture refuses a full brightness outside 1 to 255" {
+  full = each(0, 256, -1, Int.min_value(), Int.max_value())
+  expect timeline_svg_scaled(two_at_once(), full) fails BadFullBrightness { value }
+    and value == full
 }
