@@ -5,6 +5,7 @@ pub module
 must not panic
 
 import unicode
+import ./entry_lists
 import ./palette_fade { Color, Frame, Plan, one }
 import ./timelines { TimelinePlan }
 
@@ -41,6 +42,37 @@ fn note(frame: Frame) -> Str {
 
   if frame.requested < frame.fraction { return "held" }
   if frame.requested > frame.fraction { "capped" } else { "" }
+}
+
+// Lists a timeline's plan with a row for each frame, and a column for each entry that any cue
+// lists. A row's note names the cues that were held or capped on that frame.
+pub fn timeline_listing(plan: TimelinePlan) -> Text {
+  listed = plan.runs.flat_map(run => run.entries)
+  entries = entry_lists.once_each(listed, plan.timeline.start.size)
+  notes = timeline_notes(plan)
+  heading: List<Text> = ["frame", "note"]
+  var rows: List<List<Text>> = [heading + entries.map(entry => "[{entry}]")]
+  for number, palette in plan.palettes {
+    cells: List<Text> = ["{number}", notes[number]]
+    rows.push(cells + entries.map(entry => "{palette[entry]}"))
+  }
+
+  unicode.format_table(rows, [:right])
+}
+
+// Returns each frame's note, such as "0 capped, 1 held".
+fn timeline_notes(plan: TimelinePlan) -> List<Text> {
+  var notes = List.filled(plan.palettes.size, Text(""))
+  for number, cue in plan.timeline.cues {
+    for step, correction in plan.runs[number].corrections {
+      if correction == :obeyed { continue }
+      edit text = notes[cue.begin + step]
+      if not text.is_empty() { text.add(", ") }
+      text.add("{number} {correction.name}")
+    }
+  }
+
+  notes
 }
 
 // The side of one color's square in a picture, in pixels.

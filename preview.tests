@@ -296,3 +296,86 @@ test "a timeline's picture refuses a full brightness outside 1 to 255" {
   expect timeline_svg_scaled(two_at_once(), full) fails BadFullBrightness { value }
     and value == full
 }
+
+test "a timeline's listing has each entry that a cue lists, and no other" {
+  expect timeline_listing(two_at_once()).lines() == [
+    "frame  note  [0]      [1]",
+    "    0        #646464  #000000",
+    "    1        #4b4b4b  #000000",
+    "    2        #323232  #000000",
+    "    3        #191919  #0a0a0a",
+    "    4        #000000  #282828",
+    "    5        #000000  #5a5a5a",
+    "    6        #000000  #a0a0a0",
+  ]
+}
+
+fn lookup(progress: Fraction, steps: [Int]) -> Int { steps[progress * (steps.size - 1) / one] }
+
+// A cue with a step of its table for each frame.
+fn table_cue(begin: Int, entries: [Int], target: [Color], steps: [Int]) -> Cue {
+  Cue { begin, frame_count: steps.size - 1, target, entries, curve: lookup(_, steps) }
+}
+
+test "a timeline's listing notes each cue that's held or capped" {
+  cues = [
+    table_cue(0, [0], [gray(100); 2], [0, 32768, 16384, 70000, 65536]),
+    table_cue(1, [1], [gray(200); 2], [0, -5, -5, 49152, 65536]),
+    table_cue(4, [0], [gray(0); 2], [0, 16384, 65536]),
+  ]
+
+  expect timeline_listing(Timeline { start: [gray(0); 2], frame_count: 6, cues }.plan()).lines()
+    == [
+      "frame  note              [0]      [1]",
+      "    0                    #000000  #000000",
+      "    1                    #323232  #000000",
+      "    2  0 held, 1 held    #323232  #000000",
+      "    3  0 capped, 1 held  #646464  #000000",
+      "    4                    #646464  #969696",
+      "    5                    #4b4b4b  #c8c8c8",
+      "    6                    #000000  #c8c8c8",
+    ]
+}
+
+test "a timeline's listing has no note for a cue with no entries, and copes with no cues" {
+  cues: List<Cue> = if each(true, false) { [table_cue(0, [], [gray(9)], [0, -1, one])] } else { [] }
+  plan = Timeline { start: [gray(0)], frame_count: 2, cues }.plan()
+  expect timeline_listing(plan).lines() == ["frame  note", "    0", "    1", "    2"]
+}
+
+type Begin = Int where 0 <= it <= 4
+type Draft { begin: Begin, has_entry: Bool, answers: [Answer; 5] }
+
+// Each cue has an entry of its own, so none clash. A later cue has a lower entry, and may begin at
+// any time, so neither of those orders can pass for the order of their numbers.
+test "a timeline's listing has the notes of its cues' single fades, in order of number" (
+  drafts: List<Draft>,
+) {
+  start = List.filled(drafts.size, gray(0))
+  target = List.filled_by(drafts.size, at => gray(u8(255 - at % 256)))
+  var cues = List<Cue>(), notes = List.filled(9, List<Text>())
+  for number, draft in drafts {
+    steps = draft.answers.map(answer => match answer {
+      :tame(fraction) => Int(fraction)
+      :wild(wild) => wild
+    })
+
+    entries: List<Int> = if draft.has_entry { [drafts.size - 1 - number] } else { [] }
+    cues.push(table_cue(draft.begin, entries, target, steps))
+    for step, frame in plan_with([], [], [], steps[1..4]).frames {
+      if draft.has_entry and note(frame) != "" {
+        notes[draft.begin + step].push("{number} {note(frame)}")
+      }
+    }
+  }
+
+  plan = Timeline { start, frame_count: 8, cues }.plan()
+  listed = cues.flat_map(cue => cue.entries).sorted()
+  rows = timeline_listing(plan).lines().map(line => line.words().list().join(" "))
+  expect rows.size == 10 and rows[0] == "frame note" + listed.map(at => " [{at}]").join("")
+  for number, palette in plan.palettes {
+    opening = "{number} {notes[number].join(", ")}"
+    expect rows[1 + number]
+      == opening.trim_end() + listed.map(at => " {hex_of(palette[at])}").join("")
+  }
+}
