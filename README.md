@@ -73,7 +73,7 @@ A curve may return any Int. While it's below 0 or below its earlier peak, the fa
 
 A preview needs far more memory than its plan. For the largest plan of 256 colors, that's about 5 GB for the listing if they all fade, and 13 GB for the picture.
 
-demo/main.stet shows the listing and the picture, for fades named `blackout`, `flash`, `dusk` and `bounce`:
+demo/main.stet shows the listing and the picture, for fades named `blackout`, `flash`, `dusk` and `bounce`, and for `scene`, a timeline that fades out, waits and fades in:
 
     stet build demo/main.stet -o tmp/demo
     tmp/demo bounce

@@ -1,10 +1,11 @@
-// Previews some fades of a small scene's palette. Name a fade to list its frames, and add --svg to
+// Previews some effects on a small scene's palette. Name one to list its frames, and add --svg to
 // draw them instead.
 import palette_fade { Color, Fade, Fraction, Plan, one }
 import palette_fade/curves
 import palette_fade/preview
+import palette_fade/timelines { Cue, Timeline }
 
-type Effect = blackout | flash | dusk | bounce
+type Effect = blackout | flash | dusk | bounce | scene
 
 // Entries 0 and 1 are the score's black and white, which stay readable during a fade.
 const scenery: List<Int> = [2, 3, 4, 5, 6, 7]
@@ -23,17 +24,46 @@ fn bounce(progress: Fraction) -> Int {
   percents[progress * (percents.size - 1) / one] * one / 100
 }
 
-fn plan_for(effect: Effect) -> Plan {
+// Fades the day out, waits in the dark for 4 frames, and fades the night in.
+fn scene_change() -> Timeline {
+  fade_out = Cue {
+    begin: 0,
+    frame_count: 8,
+    target: solid(Color.rgb(0x000000)),
+    entries: scenery,
+    curve: curves.ease_in,
+  }
+
+  fade_in = Cue {
+    begin: 12,
+    frame_count: 8,
+    target: night.map(Color.rgb),
+    entries: scenery,
+    curve: curves.ease_out,
+  }
+
+  Timeline { start: day.map(Color.rgb), frame_count: 20, cues: [fade_out, fade_in] }
+}
+
+fn show_fade(plan: Plan, is_picture: Bool) -> Text {
+  if is_picture { preview.svg(plan) } else { preview.listing(plan) }
+}
+
+fn show(effect: Effect, is_picture: Bool) -> Text {
   match effect {
-    :blackout => fade_to(solid(Color.rgb(0x000000)), 16).plan(curves.linear)
-    :flash => fade_to(solid(Color.rgb(0xffffff)), 6).plan(curves.ease_out)
-    :dusk => fade_to(night.map(Color.rgb), 24).plan(curves.ease_in_out)
-    :bounce => fade_to(night.map(Color.rgb), 10).plan(bounce)
+    :blackout => show_fade(fade_to(solid(Color.rgb(0x000000)), 16).plan(curves.linear), is_picture)
+    :flash => show_fade(fade_to(solid(Color.rgb(0xffffff)), 6).plan(curves.ease_out), is_picture)
+    :dusk => show_fade(fade_to(night.map(Color.rgb), 24).plan(curves.ease_in_out), is_picture)
+    :bounce => show_fade(fade_to(night.map(Color.rgb), 10).plan(bounce), is_picture)
+    :scene => {
+      plan = scene_change().plan()
+      if is_picture { preview.timeline_svg(plan) } else { preview.timeline_listing(plan) }
+    }
   }
 }
 
 fn usage() -> u8 {
-  Log.line("usage: demo blackout|flash|dusk|bounce [--svg]")
+  Log.line("usage: demo blackout|flash|dusk|bounce|scene [--svg]")
   2
 }
 
@@ -44,8 +74,7 @@ fn main() -> u8 {
     else => return usage()
   }
 
-  plan = plan_for(Effect.from_name(name) else return usage())
-  shown = if is_picture { preview.svg(plan) } else { preview.listing(plan) }
+  shown = show(Effect.from_name(name) else return usage(), is_picture)
   Console.print(shown.trim_end())
   0
 }
