@@ -218,7 +218,12 @@ fn Fade.follow(self, requests: [Int]) -> Plan {
 }
 
 // A larger fraction takes each channel at least as far, and never past its target.
-proof fn never_turns_back(start: Color, target: Color, earlier: Fraction, later: Fraction) {
+internal proof fn never_turns_back(
+  start: Color,
+  target: Color,
+  earlier: Fraction,
+  later: Fraction,
+) {
   require earlier <= later
   claim is_on_the_way(start.toward(target, later), start.toward(target, earlier), target)
 }

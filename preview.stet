@@ -62,6 +62,8 @@ pub fn timeline_listing(plan: TimelinePlan) -> Text {
 
 // Returns each frame's note, such as "0 capped, 1 held".
 fn timeline_notes(plan: TimelinePlan) -> List<Text> {
+  claim result.size == plan.palettes.size
+
   var notes = List.filled(plan.palettes.size, Text(""))
   for number, cue in plan.timeline.cues {
     for step, correction in plan.runs[number].corrections {

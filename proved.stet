@@ -3,6 +3,7 @@
 // A function that takes a closure is proved for the closures that the package gives it. These two
 // stand for any curve that a user could write.
 import ./palette_fade { Color, Fade, Fraction, Plan, Problem, one }
+import ./timelines { Cue }
 
 // Frame n of N has n × 65,536 / N, rounded up, but never more than 65,535.
 spec fn progress_of(number: Int, frame_count: Int) -> Int {
@@ -62,3 +63,13 @@ pub fn plan_with_any_answers(fade: Fade) -> Plan fails Problem {
 
   fade.plan(progress => AnyCurve.at(progress))
 }
+
+// A call of a cue's curve is proved for the functions that the package stores in a cue. Such a
+// function can't use a port, so it's always some table of answers, and this stands for them all.
+pub fn with_any_table(cue: Cue, answers: AnyTable) -> Cue {
+  Cue { ..cue, curve: answer_in(_, answers) }
+}
+
+pub type AnyTable = List<Int> where it.size == one + 1
+
+fn answer_in(progress: Fraction, answers: AnyTable) -> Int { answers[progress] }

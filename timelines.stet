@@ -5,6 +5,7 @@ pub module
 must be proved
 must not panic
 
+import ./color
 import ./entry_lists
 import ./palette_fade {
   Color, Fraction, Problem, max_color_count, max_frame_count, one, progress_at,
@@ -279,9 +280,13 @@ fn Timeline.check_against_earlier(self, later: Int) fails TimelineProblem {
 }
 
 // The cue's last frame.
-fn Cue.end(self) -> Int { @begin + @frame_count }
+fn Cue.end(self) -> Int {
+  proved require 0 <= @begin <= max_frame_count and 0 <= @frame_count <= max_frame_count
 
-// A timeline's frames.
+  @begin + @frame_count
+}
+
+// A timeline's frames. These claims hold of every plan, whichever curves it came from.
 pub type TimelinePlan {
   pub readonly timeline: Timeline,
 
@@ -291,6 +296,54 @@ pub type TimelinePlan {
   // There's one for each cue.
   internal readonly runs: List<Run>,
 }
+  claim @timeline.is_valid() and @palettes.size == @timeline.frame_count + 1
+  claim every palette in @palettes { palette.size == @timeline.start.size }
+  claim @timeline.has_runs(@runs)
+
+  // Frame zero is the start palette.
+  claim @palettes[0] == @timeline.start
+
+  // Each cue lands exactly on its target.
+  claim every cue in @timeline.cues {
+    every entry in cue.entries {
+      @palettes[cue.begin + cue.frame_count][entry] == cue.target[entry]
+    }
+  }
+
+  // During a cue, no channel of its entries turns back, or passes its target.
+  claim every cue in @timeline.cues {
+    every frame in cue.begin + 1..=cue.begin + cue.frame_count {
+      every entry in cue.entries {
+        palette_fade.is_on_the_way(
+          @palettes[frame][entry],
+          @palettes[frame - 1][entry],
+          cue.target[entry],
+        )
+      }
+    }
+  }
+
+  // An entry changes only during a cue that lists it.
+  claim every frame in 1..@palettes.size {
+    every entry in 0..@timeline.start.size {
+      @palettes[frame][entry] == @palettes[frame - 1][entry]
+        or any cue in @timeline.cues { cue.moves(entry, frame) }
+    }
+  }
+
+  // It's then as far along as that cue's run says, to the nearest value of each channel.
+  claim every number, cue in @timeline.cues {
+    every step in 0..=cue.frame_count {
+      every entry in cue.entries {
+        color.is_nearest(
+          @palettes[cue.begin + step][entry],
+          @palettes[cue.begin][entry],
+          cue.target[entry],
+          @runs[number].fractions[step],
+        )
+      }
+    }
+  }
 
 // What a cue does. Its steps are its frames, counted from its beginning. A cue with no entries has
 // no steps.
@@ -310,11 +363,28 @@ internal type Correction = obeyed | held | capped
 // Works out every frame of the timeline. Each cue's curve is asked and corrected just as in
 // `Fade.plan`, unless the cue has no entries.
 pub fn Timeline.plan(self) -> TimelinePlan fails TimelineProblem {
+  claim succeeds == @is_valid()
+  claim if succeeds { identical(result.timeline, self) }
+  claim if fails problem { @is_first_problem(problem) }
+  claim if fails { Cue.run never called and Timeline.follow never called }
+
   @check()
-  @follow(@cues.map(cue => cue.run()))
+
+  var runs = List<Run>()
+  for number, cue in @cues {
+    invariant runs.size == number and every done, run in runs { @cues[done].has_run(run) }
+
+    runs.push(cue.run())
+  }
+
+  @follow(runs)
 }
 
 fn Cue.run(self) -> Run {
+  proved require 1 <= @frame_count <= max_frame_count
+  proved require every entry in @entries { 0 <= entry < @target.size }
+  claim @has_run(result)
+
   var run = Run {
     entries: entry_lists.once_each(@entries, @target.size),
     fractions: [],
@@ -326,7 +396,10 @@ fn Cue.run(self) -> Run {
   run.fractions.reserve(@frame_count + 1)
   run.corrections.reserve(@frame_count + 1)
   var fraction: Fraction = 0
-  for step in 0..=@frame_count {
+  for step in 0..@frame_count + 1 {
+    invariant run.fractions.size == step and fraction == run.fraction_before(step)
+    invariant @is_followed_by(run)
+
     requested = @request(step)
     fraction = requested.clamp(fraction, one)
     run.fractions.push(u32(fraction))
@@ -340,27 +413,93 @@ fn Cue.run(self) -> Run {
 
 // How far the cue should have gone on a step. The curve isn't asked about the first or the last.
 fn Cue.request(self, step: Int) -> Int {
+  proved require 0 <= step <= @frame_count <= max_frame_count
+  claim result == @requested_on(step)
+
   if step == 0 { return 0 }
   if step == @frame_count { one } else { @curve(progress_at(step, @frame_count)) }
 }
 
 // Makes the plan from each cue's run. A frame only looks at the cues that are running on it.
 fn Timeline.follow(self, take runs: List<Run>) -> TimelinePlan {
+  proved require @is_valid() and @has_runs(runs)
+  claim identical(result.timeline, self)
+
   beginning_on = @cues_by_beginning()
   var palettes: List<List<Color>> = [@start], running = List<Int>()
   for previous in 0..@frame_count {
-    running.retain(number => @cues[number].end() > previous)
-    running.extend(beginning_on[previous])
+    invariant palettes.size == previous + 1 and palettes[0] == @start
+    invariant every palette in palettes { palette.size == @start.size }
+    invariant every number: Int { running.has(number) == @is_running(number, previous) }
+    invariant every frame in 1..palettes.size { @shows(palettes[frame], frame, palettes, runs) }
+
+    running = @still_running(running, previous) + beginning_on[previous]
     palettes.push(@next_palette(palettes, runs, running))
+  }
+
+  prove every number, cue in @cues {
+    every frame in cue.begin..=cue.begin + cue.frame_count {
+      every entry in cue.entries {
+        palettes[frame][entry] == palettes[cue.begin][entry].toward(
+          cue.target[entry],
+          runs[number].fractions[frame - cue.begin],
+        )
+      }
+    }
+  }
+
+  prove every number, cue in @cues {
+    every frame in cue.begin + 1..=cue.begin + cue.frame_count {
+      every entry in cue.entries {
+        palette_fade.is_on_the_way(
+          palettes[frame][entry],
+          palettes[frame - 1][entry],
+          cue.target[entry],
+        )
+      }
+    }
+  } by {
+    palette_fade.never_turns_back(
+      palettes[cue.begin][entry],
+      cue.target[entry],
+      runs[number].fractions[frame - 1 - cue.begin],
+      runs[number].fractions[frame - cue.begin],
+    )
   }
 
   TimelinePlan { timeline: self, palettes, runs }
 }
 
+// Returns those of a frame's running cues that go on to the next frame.
+fn Timeline.still_running(self, running: [Int], frame: Size) -> List<Int> {
+  proved require @is_well_formed() and every number in running { @is_running(number, frame) }
+  claim every number: Int {
+    result.has(number) == (running.has(number) and @is_running(number, frame + 1))
+  }
+
+  running.filter(number => @cues[number].end() > frame)
+}
+
 // Returns the numbers of the cues that begin on each frame, apart from those with no entries.
 fn Timeline.cues_by_beginning(self) -> List<List<Int>> {
+  proved require @is_well_formed()
+  claim result.size == @frame_count
+  claim every frame, numbers in result {
+    every number: Int {
+      numbers.has(number) == (@is_running(number, frame + 1) and @cues[number].begin == frame)
+    }
+  }
+
   var beginning_on = List.filled(@frame_count, List<Int>())
   for number, cue in @cues {
+    invariant beginning_on.size == @frame_count
+    invariant every frame, numbers in beginning_on {
+      every other: Int {
+        numbers.has(other)
+          == (other < number and @is_running(other, frame + 1) and @cues[other].begin == frame)
+      }
+    }
+
     if not cue.entries.is_empty() { beginning_on[cue.begin].push(number) }
   }
 
@@ -374,15 +513,123 @@ fn Timeline.next_palette(
   runs: [Run],
   running: [Int],
 ) -> List<Color> {
-  var palette = palettes[palettes.size - 1]
-  for number in running {
-    cue = @cues[number]
-    start = palettes[cue.begin]
-    fraction = runs[number].fractions[palettes.size - cue.begin]
-    for entry in runs[number].entries {
-      palette[entry] = start[entry].toward(cue.target[entry], fraction)
+  proved require @is_valid() and @has_runs(runs) and palettes.size >= 1
+  proved require every palette in palettes { palette.size == @start.size }
+  proved require every number: Int { running.has(number) == @is_running(number, palettes.size) }
+  claim result.size == @start.size and @shows(result, palettes.size, palettes, runs)
+
+  frame = palettes.size
+  var palette = palettes[frame - 1]
+  for done, number in running {
+    invariant palette.size == @start.size
+    invariant every other in running[..done] {
+      @cues[other].shows(palette, frame, palettes, runs[other])
     }
+
+    invariant every entry in 0..@start.size {
+      palette[entry] == palettes[frame - 1][entry] or any cue in @cues { cue.moves(entry, frame) }
+    }
+
+    cue = @cues[number]
+    run = runs[number]
+    blend(
+      edit palette,
+      palettes[cue.begin],
+      cue.target,
+      run.entries,
+      run.fractions[frame - cue.begin],
+    )
   }
 
   palette
+}
+
+// Sets these entries to the colors that are a fraction of the way from the start to the target.
+fn blend(
+  edit palette: [Color],
+  start: [Color],
+  target: [Color],
+  entries: [Int],
+  fraction: Fraction,
+) {
+  proved require palette.size == start.size == target.size
+  proved require every entry in entries { 0 <= entry < palette.size }
+  claim every at, before in old palette {
+    palette[at] == if entries.has(at) { start[at].toward(target[at], fraction) } else { before }
+  }
+
+  for done, entry in entries {
+    invariant every at, before in old palette {
+      palette[at]
+        == if entries[..done].has(at) { start[at].toward(target[at], fraction) } else { before }
+    }
+
+    palette[entry] = start[entry].toward(target[entry], fraction)
+  }
+}
+
+// Whether a cue moves an entry between a frame and the one before it.
+pub spec fn Cue.moves(self, entry: Int, frame: Int) -> Bool {
+  @entries.has(entry) and @begin < frame <= @begin + @frame_count
+}
+
+// Whether there's a cue with this number, which moves any entries on a frame.
+spec fn Timeline.is_running(self, number: Int, frame: Int) -> Bool {
+  0 <= number < @cues.size
+    and @cues[number].entries.size > 0
+    and @cues[number].begin < frame <= @cues[number].begin + @cues[number].frame_count
+}
+
+// Whether a palette is the one for a frame, given the palettes before it.
+spec fn Timeline.shows(
+  self,
+  palette: [Color],
+  frame: Int,
+  palettes: [List<Color>],
+  runs: [Run],
+) -> Bool {
+  (every number, cue in @cues {
+    if @is_running(number, frame) { cue.shows(palette, frame, palettes, runs[number]) }
+  })
+    and every entry in 0..@start.size {
+      palette[entry] == palettes[frame - 1][entry] or any cue in @cues { cue.moves(entry, frame) }
+    }
+}
+
+spec fn Cue.shows(self, palette: [Color], frame: Int, palettes: [List<Color>], run: Run) -> Bool {
+  every entry in @entries {
+    palette[entry] == palettes[@begin][entry].toward(@target[entry], run.fractions[frame - @begin])
+  }
+}
+
+spec fn Timeline.has_runs(self, runs: [Run]) -> Bool {
+  runs.size == @cues.size and every number, cue in @cues { cue.has_run(runs[number]) }
+}
+
+spec fn Cue.has_run(self, run: Run) -> Bool {
+  (every entry: Int { run.entries.has(entry) == @entries.has(entry) })
+    and run.entries.size <= @target.size
+    and run.fractions.size == (if @entries.size == 0 { 0 } else { @frame_count + 1 })
+    and @is_followed_by(run)
+}
+
+// Whether each step goes as far as was requested, short of turning back or passing the end, and
+// says whether it was held or capped.
+spec fn Cue.is_followed_by(self, run: Run) -> Bool {
+  run.corrections.size == run.fractions.size and every step, fraction in run.fractions {
+    requested = @requested_on(step)
+    fraction == min(max(requested, run.fraction_before(step)), one)
+      and (run.corrections[step] == :held) == (requested < fraction)
+      and (run.corrections[step] == :capped) == (requested > one)
+  }
+}
+
+spec fn Cue.requested_on(self, step: Int) -> Int {
+  if step <= 0 { return 0 }
+  if step >= @frame_count { return one }
+  @curve(min((step * 65_536 + @frame_count - 1) / @frame_count, 65_535))
+}
+
+spec fn Run.fraction_before(self, step: Int) -> Int {
+  if 1 <= step <= @fractions.size { @fractions[step - 1] } else { 0 }
 }
