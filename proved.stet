@@ -3,7 +3,7 @@
 // A function that takes a closure is proved for the closures that the package gives it. These two
 // stand for any curve that a user could write.
 import ./palette_fade { Color, Fade, Fraction, Plan, Problem, one }
-import ./timelines { Cue }
+import ./timelines { Cue, TimelinePlan }
 
 // Frame n of N has n × 65,536 / N, rounded up, but never more than 65,535.
 spec fn progress_of(number: Int, frame_count: Int) -> Int {
@@ -73,3 +73,50 @@ pub fn with_any_table(cue: Cue, answers: AnyTable) -> Cue {
 pub type AnyTable = List<Int> where it.size == one + 1
 
 fn answer_in(progress: Fraction, answers: AnyTable) -> Int { answers[progress] }
+
+// Plans the single fade that a cue stands for, from the palette on the cue's beginning frame.
+pub fn single_fade_for(plan: TimelinePlan, number: Size) -> Plan fails Problem {
+  require number < plan.timeline.cues.size and plan.timeline.cues[number].entries.size > 0
+  claim succeeds
+
+  spec begin = plan.timeline.cues[number].begin
+
+  // The cue's entries take exactly that fade's colors, whatever other cues there are.
+  claim if succeeds {
+    every step, frame in result.frames {
+      every entry in plan.timeline.cues[number].entries {
+        plan.palettes[begin + step][entry] == frame.palette[entry]
+      }
+    }
+  }
+
+  // It's held and capped on the same steps.
+  claim if succeeds {
+    every step, frame in result.frames {
+      (plan.runs[number].corrections[step] == :held) == (frame.requested < frame.fraction)
+        and (plan.runs[number].corrections[step] == :capped) == (frame.requested > frame.fraction)
+    }
+  }
+
+  cue = plan.timeline.cues[number]
+  fade = Fade {
+    start: plan.palettes[cue.begin],
+    target: cue.target,
+    frame_count: cue.frame_count,
+    entries: cue.entries,
+  }
+
+  single = fade.plan(progress => cue.curve(progress))
+  prove every step, frame in single.frames { frame.requested == cue.requested_on(step) }
+  proof same_fractions(cue, plan.runs[number], single, cue.frame_count)
+  single
+}
+
+proof fn same_fractions(cue: Cue, run: timelines.Run, single: Plan, last: Int) {
+  require 0 <= last < single.frames.size and run.fractions.size == single.frames.size
+  require cue.is_followed_by(run)
+  require every step, frame in single.frames { frame.requested == cue.requested_on(step) }
+  claim every step in 0..=last { run.fractions[step] == single.frames[step].fraction }
+
+  if last > 0 { same_fractions(cue, run, single, last - 1) }
+}

@@ -237,9 +237,9 @@ fn Timeline.in_time_order(self, count: Size) -> List<Int> {
     }
   }
 
-  var numbers = List.filled_by(count, number => number)
-  numbers.sort_by_int(number => @cues[number].begin)
-  numbers
+  var pairs = List.filled_by(count, number => (@cues[number].begin, number))
+  pairs.sort_by_int(pair => pair.0)
+  pairs.map(pair => pair.1)
 }
 
 // Returns the first cue that clashes with one listed before it, by a binary search.
@@ -615,7 +615,7 @@ spec fn Cue.has_run(self, run: Run) -> Bool {
 
 // Whether each step goes as far as was requested, short of turning back or passing the end, and
 // says whether it was held or capped.
-spec fn Cue.is_followed_by(self, run: Run) -> Bool {
+internal spec fn Cue.is_followed_by(self, run: Run) -> Bool {
   run.corrections.size == run.fractions.size and every step, fraction in run.fractions {
     requested = @requested_on(step)
     fraction == min(max(requested, run.fraction_before(step)), one)
@@ -624,7 +624,7 @@ spec fn Cue.is_followed_by(self, run: Run) -> Bool {
   }
 }
 
-spec fn Cue.requested_on(self, step: Int) -> Int {
+internal spec fn Cue.requested_on(self, step: Int) -> Int {
   if step <= 0 { return 0 }
   if step >= @frame_count { return one }
   @curve(min((step * 65_536 + @frame_count - 1) / @frame_count, 65_535))
