@@ -3,7 +3,7 @@
 // A function that takes a closure is proved for the closures that the package gives it. These two
 // stand for any curve that a user could write.
 import ./palette_fade { Color, Fade, Fraction, Plan, Problem, one }
-import ./timelines { Cue, TimelinePlan }
+import ./timelines { Cue, Timeline, TimelinePlan, TimelineProblem }
 
 // Frame n of N has n × 65,536 / N, rounded up, but never more than 65,535.
 spec fn progress_of(number: Int, frame_count: Int) -> Int {
@@ -73,6 +73,12 @@ pub fn with_any_table(cue: Cue, answers: AnyTable) -> Cue {
 pub type AnyTable = List<Int> where it.size == one + 1
 
 fn answer_in(progress: Fraction, answers: AnyTable) -> Int { answers[progress] }
+
+pub fn plan_any_timeline(timeline: Timeline) -> TimelinePlan fails TimelineProblem {
+  claim terminates
+
+  timeline.plan()
+}
 
 // Plans the single fade that a cue stands for, from the palette on the cue's beginning frame.
 pub fn single_fade_for(plan: TimelinePlan, number: Size) -> Plan fails Problem {

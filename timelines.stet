@@ -83,6 +83,7 @@ pub CueProblem is Shown {
 pub fn Timeline.check(self) fails TimelineProblem {
   claim succeeds == @is_valid()
   claim if fails problem { @is_first_problem(problem) }
+  claim Cue.ask never called
 
   if not (1 <= @frame_count <= max_frame_count) { fail :bad_frame_count(@frame_count) }
   for number, cue in @cues {
@@ -366,13 +367,19 @@ pub fn Timeline.plan(self) -> TimelinePlan fails TimelineProblem {
   claim succeeds == @is_valid()
   claim if succeeds { identical(result.timeline, self) }
   claim if fails problem { @is_first_problem(problem) }
-  claim if fails { Cue.run never called and Timeline.follow never called }
+  claim if fails { Cue.ask never called and Timeline.follow never called }
+
+  // Each cue is run once, and no curve is asked outside its cue's run.
+  claim if succeeds {
+    Cue.run.calls.size == @cues.size and Cue.ask.calls.size == @cues.sum(cue => cue.questions())
+  }
 
   @check()
 
   var runs = List<Run>()
   for number, cue in @cues {
     invariant runs.size == number and every done, run in runs { @cues[done].has_run(run) }
+    invariant Cue.ask.calls.size == @cues[..number].sum(each => each.questions())
 
     runs.push(cue.run())
   }
@@ -384,6 +391,10 @@ fn Cue.run(self) -> Run {
   proved require 1 <= @frame_count <= max_frame_count
   proved require every entry in @entries { 0 <= entry < @target.size }
   claim @has_run(result)
+
+  // The curve is asked once for each frame in between, in order, unless there are no entries.
+  claim Cue.ask.calls.size == @questions()
+  claim before Cue.ask(_, progress) { progress == @progress_of(Cue.ask.calls.size + 1) }
 
   var run = Run {
     entries: entry_lists.once_each(@entries, @target.size),
@@ -399,6 +410,7 @@ fn Cue.run(self) -> Run {
   for step in 0..@frame_count + 1 {
     invariant run.fractions.size == step and fraction == run.fraction_before(step)
     invariant @is_followed_by(run)
+    invariant Cue.ask.calls.size == (step - 1).clamp(0, @frame_count - 1)
 
     requested = @request(step)
     fraction = requested.clamp(fraction, one)
@@ -417,8 +429,11 @@ fn Cue.request(self, step: Int) -> Int {
   claim result == @requested_on(step)
 
   if step == 0 { return 0 }
-  if step == @frame_count { one } else { @curve(progress_at(step, @frame_count)) }
+  if step == @frame_count { one } else { @ask(progress_at(step, @frame_count)) }
 }
+
+// Every call of a curve goes through this, so that claims can count them.
+fn Cue.ask(self, progress: Fraction) -> Int { @curve(progress) }
 
 // Makes the plan from each cue's run. A frame only looks at the cues that are running on it.
 fn Timeline.follow(self, take runs: List<Run>) -> TimelinePlan {
@@ -627,7 +642,19 @@ internal spec fn Cue.is_followed_by(self, run: Run) -> Bool {
 internal spec fn Cue.requested_on(self, step: Int) -> Int {
   if step <= 0 { return 0 }
   if step >= @frame_count { return one }
-  @curve(min((step * 65_536 + @frame_count - 1) / @frame_count, 65_535))
+  @curve(@progress_of(step))
+}
+
+// Step n of N has n × 65,536 / N, rounded up, but never more than 65,535.
+spec fn Cue.progress_of(self, step: Int) -> Int {
+  require @frame_count > 0
+
+  min((step * 65_536 + @frame_count - 1) / @frame_count, 65_535)
+}
+
+// How many times the cue's curve is to be asked.
+spec fn Cue.questions(self) -> Int {
+  if @entries.size == 0 { 0 } else { @frame_count - 1 }
 }
 
 spec fn Run.fraction_before(self, step: Int) -> Int {
