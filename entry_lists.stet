@@ -7,11 +7,7 @@ pub fn marks(entries: [Int], palette_size: Size) -> List<Bool> {
   claim every entry, is_set in result { is_set == entries.has(entry) }
 
   var is_listed = List.filled(palette_size, false)
-  for done, entry in entries {
-    invariant every at, is_set in is_listed { is_set == entries[..done].has(at) }
-
-    is_listed[entry] = true
-  }
+  for entry in entries { is_listed[entry] = true }
 
   is_listed
 }

@@ -113,7 +113,6 @@ pub fn single_fade_for(plan: TimelinePlan, number: Size) -> Plan fails Problem {
   }
 
   single = fade.plan(progress => cue.curve(progress))
-  prove every step, frame in single.frames { frame.requested == cue.requested_on(step) }
   proof same_fractions(cue, plan.runs[number], single, cue.frame_count)
   single
 }

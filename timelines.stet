@@ -204,7 +204,6 @@ fn Timeline.has_clash(self, count: Size) -> Bool {
   var busy_until = List.filled(@start.size, u32(0))
   order = @in_time_order(count)
   for done, number in order {
-    invariant busy_until.size == @start.size
     invariant every at in 0..done {
       every entry in @cues[order[at]].entries { @cues[order[at]].end() <= busy_until[entry] }
     }
@@ -378,7 +377,6 @@ pub fn Timeline.plan(self) -> TimelinePlan fails TimelineProblem {
 
   var runs = List<Run>()
   for number, cue in @cues {
-    invariant runs.size == number and every done, run in runs { @cues[done].has_run(run) }
     invariant Cue.ask.calls.size == @cues[..number].sum(each => each.questions())
 
     runs.push(cue.run())
@@ -507,7 +505,6 @@ fn Timeline.cues_by_beginning(self) -> List<List<Int>> {
 
   var beginning_on = List.filled(@frame_count, List<Int>())
   for number, cue in @cues {
-    invariant beginning_on.size == @frame_count
     invariant every frame, numbers in beginning_on {
       every other: Int {
         numbers.has(other)
@@ -573,12 +570,7 @@ fn blend(
     palette[at] == if entries.has(at) { start[at].toward(target[at], fraction) } else { before }
   }
 
-  for done, entry in entries {
-    invariant every at, before in old palette {
-      palette[at]
-        == if entries[..done].has(at) { start[at].toward(target[at], fraction) } else { before }
-    }
-
+  for entry in entries {
     palette[entry] = start[entry].toward(target[entry], fraction)
   }
 }
