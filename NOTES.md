@@ -41,3 +41,4 @@ Rules 1 to 7 are for a single fade, 8 to 11 for a cue as well, and the rest for 
 - A cue with no entries never clashes, but is refused for its target, its count or its frames as any other is.
 - A timeline's listing has a column for each entry that any cue lists, in order. Its note names each cue that's held or capped on that frame, in order of number.
 - A timeline of 36,000 frames, 256 entries and 2,000 cues is planned within about a second. There's no limit on the number of cues.
+- A cue's curve is a named function, with any table of its own. Unlike a single fade's, it can't be a closure or read a port.

@@ -1,5 +1,5 @@
 # palette_fade
-Plans fades for indexed-color palettes: to black, to a flash of white, or from one scene's colors to another's. You give it two palettes, a frame count, the entries that take part and a curve. It works out every frame in fixed point, so your game only copies the colors in.
+Plans fades for indexed-color palettes: to black, to a flash of white, or from one scene's colors to another's. You give it two palettes, a frame count, the entries that take part and a curve. It works out every frame in fixed point, so your game only copies the colors in. Several fades can be planned together, on a [timeline](#timelines).
 
 Add it to your project, where DIR is this folder:
 
@@ -62,16 +62,89 @@ Frame n of N has a progress of n × 65,536 / N, rounded up, but never more than 
 
 A curve may return any Int. While it's below 0 or below its earlier peak, the fade is *held* where it is. Above `one`, it's *capped* at the target.
 
+## Timelines
+A timeline has a start palette, a frame count and a list of cues. Each cue is a fade, which starts from the colors that its entries have on its beginning frame. Here's a flash, to white and back:
+
+```stet
+import retro/palette_fade { Color }
+import retro/palette_fade/curves
+import retro/palette_fade/preview
+import retro/palette_fade/timelines { Cue, Timeline }
+
+fn main() {
+  start = [Color.rgb(0x204060), Color.rgb(0x808080)]
+  white = List.filled(2, Color.rgb(0xffffff))
+  flash = Timeline {
+    start,
+    frame_count: 6,
+    cues: [
+      Cue { begin: 0, frame_count: 2, target: white, entries: [0], curve: curves.linear },
+      Cue { begin: 2, frame_count: 4, target: start, entries: [0], curve: curves.ease_out },
+    ],
+  }
+
+  plan = flash.plan()
+  Console.print(preview.timeline_listing(plan))
+
+  // A game would copy one of these to the screen on each tick.
+  for palette in plan.palettes { Console.print("{palette}") }
+}
+```
+
+Its output begins with the preview:
+
+    frame  note  [0]
+        0        #204060
+        1        #90a0b0
+        2        #ffffff
+        3        #9dabb9
+        4        #587088
+        5        #2e4c6a
+        6        #204060
+
+A cue runs from frame `begin` to frame `begin + frame_count`, and an entry keeps its color while no cue moves it. Cues are numbered from 0 as they're listed, and needn't be in order of time. They may run at once on different entries. Two that share an entry may meet, as these do on frame 2, but they clash if they overlap by more. A cue with no entries changes nothing, and its curve isn't asked.
+
+A cue keeps its curve, so that has to be a named function which uses no ports, and can't be a closure. To give it a table of your own, write `_` for the progress:
+
+```stet
+fn lookup(progress: Fraction, steps: [Int]) -> Int { steps[progress * (steps.size - 1) / one] }
+
+fn flicker(target: [Color]) -> Cue {
+  steps = [0, 32_768, 16_384, 70_000, 65_536]  // For the cue's frames 0 to 4.
+  Cue { begin: 0, frame_count: 4, target, entries: [0], curve: lookup(_, steps) }
+}
+```
+
+`plan` fails with a `TimelineProblem` for the first of these that applies. `timeline.check()` tests the same things without planning.
+
+| TimelineProblem | When |
+|-|-|
+| `:bad_frame_count(count)` | The timeline's frame count is outside 1 to 1,000,000 |
+| `:bad_cue(number, problem)` | This is the first cue that has one of the problems below |
+| `:too_large(count, limit)` | The plan would hold more than 100,000,000 colors, counted as for a single fade |
+| `:clash(cue, earlier, entry)` | This is the first cue that clashes with one listed before it, the first of those that it clashes with, and the lowest entry that the two share |
+
+| CueProblem | When |
+|-|-|
+| `:sizes_differ(start, target)` | Its target's size isn't the start palette's |
+| `:bad_frame_count(count)` | Its frame count is outside 1 to 1,000,000 |
+| `:outside_timeline(begin, end, final)` | It begins before frame 0, or ends after the final frame |
+| `:no_such_entry(entry)` | It lists an entry that isn't in the palette |
+
+A ten-minute show, with 36,000 frames, 256 entries and 2,000 cues, is planned in 0.1 to 0.3 s. A plan needs about as much memory as a single fade's, plus a copy of its `Timeline`, and five bytes for each frame of each cue that has entries. So the largest plans take from 330 MB and 0.7 s, with one cue, to 860 MB and 3 s, with a cue for each entry throughout. The extreme of 50 million colors in one cue adds about 1.3 GB to its timeline. The memory for `check` grows with the palette and the cues, and not with the frames.
+
 ## Previews
 | Call | What it returns |
 |-|-|
 | `preview.listing(plan)` | A table of the fading entries on each frame, which notes where the curve was held or capped |
 | `preview.svg(plan)` | A picture of the whole palette, with a row for each frame, where 255 is full brightness |
 | `preview.svg_scaled(plan, 63)` | The same picture, where the value that you give is full brightness |
+| `preview.timeline_listing(plan)` | A table of the entries that any cue lists, which notes the cues that were held or capped on each frame, as in "0 capped, 1 held" |
+| `preview.timeline_svg(plan)`, `preview.timeline_svg_scaled(plan, 63)` | The same pictures, of a timeline |
 
-`svg_scaled` fails with `BadFullBrightness` unless that value is from 1 to 255. It draws a channel as value × 255 / full, to the nearest whole number with a half going up, and a value above full as 255. The plan and the listing keep your own values.
+A scaled picture fails with `BadFullBrightness` unless that value is from 1 to 255. It draws a channel as value × 255 / full, to the nearest whole number with a half going up, and a value above full as 255. The plan and the listing keep your own values.
 
-A preview needs far more memory than its plan. For the largest plan of 256 colors, that's about 5 GB for the listing if they all fade, and 13 GB for the picture.
+A preview needs far more memory than its plan, and has no limit of its own. For the largest plan of 256 colors, that's about 5 GB for the listing if they all fade, and 13 GB for the picture. A timeline's cost the same, apart from the notes: with 256 cues that are nearly always held, its listing needs 9 GB. For the ten-minute show, the listing needs 500 to 850 MB and the picture 1.1 GB, and they take 1 to 3 s each.
 
 demo/main.stet shows the listing and the picture, for fades named `blackout`, `flash`, `dusk` and `bounce`, and for `scene`, a timeline that fades out, waits and fades in:
 
@@ -80,7 +153,7 @@ demo/main.stet shows the listing and the picture, for fades named `blackout`, `f
     tmp/demo dusk --svg > tmp/dusk.svg
 
 ## What's proved
-Whatever the curve returns:
+For a single fade, whatever the curve returns:
 - On frame zero, every entry is its start color.
 - On the final frame, every entry in the fade is exactly its target.
 - From one frame to the next, no channel moves away from its target or passes it.
@@ -93,16 +166,26 @@ Whatever the curve returns:
 - Planning, the four curves and the previews can't panic, and planning always ends.
 - Planning blends no more colors than the plan holds, however often an entry is listed. The rest of its speed is only tested.
 
-It's also proved that `Color.rgb` takes a number apart into the right bytes, and that the word which the listing picks for a frame is "held" or "capped" exactly when the curve was corrected that way, by however little. Putting that word in the table is only tested.
+For a timeline, whatever the curves return:
+- Frame 0 is the start palette, and there's a whole palette for each frame up to the final one.
+- Each cue's entries are exactly its target on its last frame, and during the cue none of their channels turns back or passes that target.
+- An entry changes only during a cue that lists it.
+- A cue's entries take exactly the colors of the single fade that starts from its beginning frame, whatever other cues there are. The cue is held and capped on the same frames as that fade. Putting that in the listing's notes is only tested.
+- A cue's curve is asked once for each frame between its first and its last, in order, with the same progress as a single fade's. It's never asked if the cue has no entries, or by `check`, or for a timeline that's refused.
+- A timeline is refused only for the reasons above, and always for those, by both `check` and `plan`. The reason is the first in those tables, with the right numbers, and no frame is worked out.
+- Checking, planning and the previews can't panic, and planning always ends.
+
+It's also proved that `Color.rgb` takes a number apart into the right bytes, and that the word which a single fade's listing picks for a frame is "held" or "capped" exactly when the curve was corrected that way, by however little. Putting that word in the table is only tested.
 
 For a picture, it's proved that a full brightness is refused exactly when it's outside 1 to 255, and that a channel is scaled as described above, which changes nothing at 255. Putting the scaled channels in the picture is only tested.
 
-The proofs stop at your curve, which may itself panic or never return, and at memory, which a plan within the limits, or its preview, can still run out of. They cover a curve that reads a port as well as one that doesn't (see proved.stet).
+The proofs stop at your curve, which may itself panic or never return, and at memory, which a plan within the limits, or its preview, can still run out of. They cover a single fade's curve that reads a port, as well as one that doesn't (see proved.stet).
 
 These are only tested:
 - That the largest plans can be made, in a built program. Their memory was measured by hand.
+- A timeline's speed, including that repeated entries and cues with none add no work to each frame. The memory that checking one takes was measured by hand.
 - The four curves' shapes, and that they never turn back, at every progress.
-- How a color, a `Problem` and a `BadFullBrightness` are printed.
+- How a color, a `Problem`, a `TimelineProblem` and a `BadFullBrightness` are printed.
 - What the previews show, by reading them back for generated plans and for a palette of 256, and that the listing prints no two numbers alike.
 - The examples above, the demo, and that `stet add` reports nothing unproved.
 

@@ -26,11 +26,37 @@ example() {
     "$package/README.md"
 }
 
-# The README's first example prints the listing that's shown below it.
-example 1 > src/main.stet
-stet run > printed.txt 2> errors.txt || fail "the README's example doesn't run" errors.txt
-sed -n '/^    frame /,/^$/s/^    //p' "$package/README.md" > shown.txt
-head -n 6 printed.txt | cmp -s - shown.txt || fail "the README shows other output" printed.txt
+# Runs one of the README's examples, which has to begin by printing one of its listings. It's given
+# their numbers, and the listing's count of lines.
+expect_listing() {
+  example "$1" > src/main.stet
+  stet run > printed.txt 2> errors.txt || fail "the README's example $1 doesn't run" errors.txt
+  awk -v n="$2" '/^    frame / { inside = ++seen == n } /^$/ { inside = 0 } inside' \
+    "$package/README.md" | sed 's/^    //' > shown.txt
+  head -n "$3" printed.txt | cmp -s - shown.txt || fail "the README shows other output" printed.txt
+}
+
+expect_listing 1 1 6  # The single fade.
+expect_listing 3 2 8  # The flash.
+
+# Its fourth example gives a cue a table. A project that has one still passes its own proofs.
+cat > src/main.stet <<END
+import retro/palette_fade { Color, Fraction, one }
+import retro/palette_fade/preview
+import retro/palette_fade/timelines { Cue, Timeline }
+
+$(example 4)
+
+fn main() {
+  cues = [flicker([Color.rgb(0x646464)])]
+  plan = Timeline { start: [Color.rgb(0)], frame_count: 4, cues }.plan()
+  Console.print(preview.timeline_listing(plan))
+}
+END
+stet run > printed.txt 2> errors.txt || fail "the README's cue doesn't run" errors.txt
+grep -q '^ *2  0 held  *#323232$' printed.txt && grep -q '^ *3  0 capped  #646464$' printed.txt ||
+  fail "the README's cue picks the wrong steps" printed.txt
+stet prove > proved.txt 2>&1 || fail "a project with a cue isn't proved" proved.txt
 
 # Writes a program that runs these lines on a fade of 6 frames, with any further imports.
 write_program() {
@@ -60,7 +86,7 @@ stet run > printed.txt 2> errors.txt || fail "a scaled picture doesn't run" erro
 grep -q '^the full brightness is 0,' printed.txt || fail "the reason isn't given" printed.txt
 
 expect_refused() {
-  write_program "$2"
+  write_program "$2" "${3:-}"
   if stet check > checked.txt 2>&1; then fail "this misuse was accepted:" src/main.stet; fi
   grep -q "error: $1" checked.txt || fail "a misuse was refused for another reason" checked.txt
 }
@@ -71,3 +97,7 @@ expect_refused capture-edited "  var calls = 0
   Console.print(\"{calls}\")"
 expect_refused private-field "  var plan = fade.plan(progress => progress)
   plan.frames.clear()"
+expect_refused private-field "  timeline = Timeline { start: fade.start, frame_count: 6, cues: [] }
+  var plan = timeline.plan()
+  plan.palettes.clear()" '
+import retro/palette_fade/timelines { Timeline }'
