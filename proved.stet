@@ -113,6 +113,9 @@ pub fn single_fade_for(plan: TimelinePlan, number: Size) -> Plan fails Problem {
   }
 
   single = fade.plan(progress => cue.curve(progress))
+
+  // The two have the same answers from the curve, and so they go as far on each step.
+  prove every step, frame in single.frames { frame.requested == cue.requested_on(step) }
   proof same_fractions(cue, plan.runs[number], single, cue.frame_count)
   single
 }
