@@ -1,16 +1,16 @@
 # Notes
 
 ## Open questions about the spec
-None.
+- What should a channel show if its start or its target isn't a level? The ticket for levels has it take the nearest level on each frame, which can clash with rules 1 to 3 and 12, and so with SPEC.md. Those rules win, on just the frames where they clash, as rule 16 says. So such a plan has values that the machine can't show, though only ones that the author gave. The other choice is to refuse it, which rules 6 and 14 don't allow today.
 
 ## Rules that must always hold
-Rules 1 to 7 are for a single fade, 8 to 11 for a cue as well, and the rest for a timeline.
+Rules 1 to 7 are for a single fade, 8 to 11 for a cue as well, 12 to 15 for a timeline, and the rest for levels in either.
 
 1. On frame zero, every entry is its start color.
 2. On the final frame, every entry in the fade is exactly its target color, whatever the curve returns.
 3. No channel ever moves away from its target or passes it, whatever the curve returns.
 4. An entry that isn't in the fade keeps its start color on every frame.
-5. A well-behaved curve is followed: each channel is as far along as the curve says, to the nearest whole value. A channel that falls exactly between two values takes the one nearer its target.
+5. A well-behaved curve is followed: each channel is as far along as the curve says, to the nearest whole value, or as in rule 16 if there are levels. A channel that falls exactly between two values takes the one nearer its target.
 6. A fade that makes sense and is within both limits is always planned, and any other is refused with the reason. The frame count is from 1 to 1,000,000, and a plan holds at most 100,000,000 colors, counted as (frame count + 1) × the palette's size. Of several problems, the palettes' sizes are reported first, then the frame count, then the first bad entry, and then the plan's size. The check and planning refuse the same fades, without using the plan's memory.
 7. The curve is called once for each frame between the first and the final one, in order. It isn't called for those two, or for a fade that's refused.
 8. Nothing in the package panics, unless memory runs out, so adding it to a project reports no unproved guard.
@@ -18,13 +18,16 @@ Rules 1 to 7 are for a single fade, 8 to 11 for a cue as well, and the rest for 
 10. The listing shows only answers that the curve gave.
 11. In a fade of up to 65,536 frames, the plain lookup in a table with a value for each frame, `steps[progress * frame_count / one]`, gives frame n the value at step n. Rules 1 to 3 come first, so frames 0 and N are the start and the target whatever the table has for them.
 12. Whatever the curves return, frame 0 is the start palette, each cue lands exactly on its target on its last frame, and during a cue no channel of its entries turns back or passes that target.
-13. An entry changes only during a cue that lists it. It then takes exactly the colors that a single fade would give it, from its color on the cue's beginning frame, whatever other cues there are.
+13. An entry changes only during a cue that lists it. It then takes exactly the colors that a single fade with the same levels would give it, from its color on the cue's beginning frame, whatever other cues there are.
 14. A valid timeline is always planned, and any other is refused with the reason. The check and planning refuse the same timelines, without asking a curve or using the plan's memory. The reason is the first of these:
     - The timeline's frame count is outside 1 to 1,000,000.
     - A cue is bad. It's the first such cue, with its first problem: its target's size, its count, its being outside the timeline, and then its first bad entry.
     - The plan would hold more than 100,000,000 colors, counted as in rule 6.
     - Two cues share an entry, and overlap by more than the frame where they meet. It's the first cue that clashes with one listed before it, the first of those, and the lowest entry that they share.
 15. A cue's curve is asked as in rule 7, unless the cue has no entries. Then it's never asked.
+16. On each frame between the first and the last, a fading channel takes the level that's nearest to the exact point that it has reached. Of two, it takes the one nearer its target. But if that level is behind its start, it stays at its start, and if it's past its target, it takes its target. The first and the last frames are the start and the target, whether or not those are levels.
+17. The order of the levels, and any repeats, make no difference to a plan's colors. With no list, or an empty one, every value is a level.
+18. Programs that give no levels compile and behave as they did before there were any. So `Fade`, `Timeline` and `Plan` have no field for them, which would break a pattern that names every field.
 
 ## Other rules
 - A frame count of N gives frames 0 to N, so a count of 1 is a cut. A count of 0 is refused.
@@ -32,6 +35,9 @@ Rules 1 to 7 are for a single fade, 8 to 11 for a cue as well, and the rest for 
 - A curve that turns back holds the fade at its peak, until it passes that peak again.
 - The curve isn't asked about the final frame. So the listing has no note for a curve that stops short, and its numbers show the jump.
 - Frame n of N has a progress of n × 65,536 / N, rounded up, but never more than 65,535, since 1.0 belongs to the final frame.
+- A channel that has reached a target which is midway between two levels counts the one on its start's side as the nearest.
+- Levels apply while a fade is held at 0 or capped, too. So a start that isn't a level may move on frame 1 though the curve hasn't, and a target that isn't one may wait for the final frame.
+- Levels don't change an entry that isn't fading, or a channel whose start is its target.
 - Channels are blended as they're stored, with no gamma correction.
 - Entries may be listed in any order, or more than once. The list may be empty, and so may the palettes.
 - The listing says "capped" for any answer above `one`, even if it's below an earlier peak. An answer of exactly `one` has no note.
@@ -40,5 +46,5 @@ Rules 1 to 7 are for a single fade, 8 to 11 for a cue as well, and the rest for 
 - No preview has a limit of its own, since previews aren't shipped.
 - A cue with no entries never clashes, but is refused for its target, its count or its frames as any other is.
 - A timeline's listing has a column for each entry that any cue lists, in order. Its note names each cue that's held or capped on that frame, in order of number.
-- A timeline of 36,000 frames, 256 entries and 2,000 cues is planned within about a second. There's no limit on the number of cues.
+- A timeline of 36,000 frames, 256 entries and 2,000 cues is planned within about a second, with levels or without. There's no limit on the number of cues.
 - A cue's curve is a named function, with any table of its own. Unlike a single fade's, it can't be a closure or read a port.
