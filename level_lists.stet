@@ -1,0 +1,77 @@
+// An author's list of the levels that a machine can show, which may be in any order and have
+// repeats.
+import ./color { Color }
+import ./entry_lists
+import ./fixed { Fraction, one }
+
+// Where a fade is on one of its frames. The two ends are apart from the rest, since they're the
+// start and the target even if those aren't levels.
+pub type Stage = first | between(Fraction) | final
+
+pub fn stage_of(number: Int, frame_count: Int, fraction: Fraction) -> Stage {
+  if number == 0 { :first } else if number == frame_count { :final } else { :between(fraction) }
+}
+
+// The midpoint of two levels is a multiple of a half, so the nearest level is the same throughout
+// each half of a unit. Half n runs from n / 2 to (n + 1) / 2.
+const half_count = 2 * 255
+
+// A list of levels, with the nearest one for each half. If it's empty, every value is a level, and
+// there's no table.
+pub type Levels { pub readonly listed: List<u8>, nearest: List<u8> }
+  claim @nearest.size == if @listed.is_empty() { 0 } else { half_count }
+
+pub fn Levels.new(listed: [u8]) -> Levels {
+  if listed.is_empty() { return Levels { listed, nearest: [] } }
+
+  distinct = entry_lists.once_each(listed.map(Int), 256)
+  Levels { listed, nearest: List.filled_by(half_count, half => nearest_to(half, distinct)) }
+}
+
+fn nearest_to(half: Int, levels: [Int]) -> u8 {
+  proved require 0 <= half < half_count
+  proved require levels.size > 0 and every level in levels { 0 <= level <= 255 }
+
+  var nearest = levels[0]
+  for level in levels {
+    if quarters_from(half, level) < quarters_from(half, nearest) { nearest = level }
+  }
+
+  u8(nearest)
+}
+
+// How far a level is from the middle of a half, in quarters of a unit.
+fn quarters_from(half: Int, level: Int) -> Int {
+  proved require 0 <= half < half_count and 0 <= level <= 255
+
+  (4 * level - (2 * half + 1)).abs()
+}
+
+// Returns a fading entry's color.
+pub fn Levels.color_at(self, start: Color, target: Color, stage: Stage) -> Color {
+  match stage {
+    :first => start
+    :final => target
+    :between(fraction) if @nearest.is_empty() => start.toward(target, fraction)
+    :between(fraction) => Color {
+      red: @blend(start.red, target.red, fraction),
+      green: @blend(start.green, target.green, fraction),
+      blue: @blend(start.blue, target.blue, fraction),
+    }
+  }
+}
+
+// Returns the level that's nearest to the point a fraction of the way from start to target. If that
+// level is behind the start or past the target, it returns that end, since no fade may leave them.
+fn Levels.blend(self, start: u8, target: u8, fraction: Fraction) -> u8 {
+  proved require not @nearest.is_empty()
+
+  if start == target { return start }
+
+  // A point where two halves meet is in the one ahead, so a tie goes toward the target. The target
+  // itself is in the one behind.
+  distance = 2 * (Int(target) - start).abs()
+  moved = min(distance * fraction / one, distance - 1)
+  half = if start < target { 2 * Int(start) + moved } else { 2 * Int(start) - moved - 1 }
+  @nearest[half].clamp(min(start, target), max(start, target))
+}

@@ -1,0 +1,82 @@
+const four: List<u8> = [0, 85, 170, 255]
+
+test "a channel takes the level that's nearest to its exact point" {
+  expect Levels(four).blend(0, 255, one / 5) == 85
+  expect Levels(four).blend(255, 0, one / 5) == 170
+
+  // The point is 2.6 and then 2.4. Rounded to 3 or 2 first, it would tie.
+  expect Levels([0, 6]).blend(0, 6, one * 26 / 60) == 0
+  expect Levels([0, 4, 6]).blend(6, 0, one * 36 / 60) == 4
+}
+
+test "a tie goes toward the target" {
+  levels = Levels([10, 13])
+  expect levels.blend(10, 13, one / 2) == 13 and levels.blend(10, 13, one / 2 - 1) == 10
+  expect levels.blend(13, 10, one / 2) == 10 and levels.blend(13, 10, one / 2 - 1) == 13
+}
+
+test "a target that's midway between two levels takes the one that doesn't pass it" {
+  expect Levels([0, 100]).blend(0, 50, one) == 0
+  expect Levels([0, 100]).blend(100, 50, one) == 100
+}
+
+test "a level behind the start or past the target gives way to that end" {
+  expect Levels(four).blend(100, 255, one / 8) == 100
+  expect Levels(four).blend(255, 100, one * 7 / 8) == 100
+  expect Levels(four).blend(100, 100, one / 2) == 100
+}
+
+test "the two ends are exact, whatever the levels" (listed: List<u8>, start: Color, target: Color) {
+  expect Levels(listed).color_at(start, target, stage_of(0, 4, 0)) == start
+  expect Levels(listed).color_at(start, target, stage_of(4, 4, one)) == target
+}
+
+test "no levels, and all 256, both give the nearest whole value" (
+  start: Color,
+  target: Color,
+  fraction: Fraction,
+) {
+  listed = each(List<u8>(), List.filled_by(256, value => u8(value)))
+  expect Levels(listed).color_at(start, target, :between(fraction))
+    == start.toward(target, fraction)
+}
+
+// A plain version, which tries every level. It's in floats, which are exact at these sizes.
+fn model_blend(listed: [u8], start: u8, target: u8, fraction: Int) -> u8 {
+  point = F64(start) + (F64(target) - F64(start)) * F64(fraction) / 65536.0
+  nearest = listed.min_by(level => {
+    ((F64(level) - point).abs(), (Int(level) - target).abs(), (Int(level) - start).abs())
+  }) else panic("there's a level")
+
+  nearest.clamp(min(start, target), max(start, target))
+}
+
+test "a channel agrees with a plain model" (
+  first: u8,
+  others: List<u8>,
+  start: u8,
+  target: u8,
+  fraction: Fraction,
+) {
+  listed = others + [first]
+  expect Levels(listed).blend(start, target, fraction)
+    == model_blend(listed, start, target, fraction)
+}
+
+// Generated inputs would seldom tie.
+test "a channel agrees with the model on each side of a tie, for every list of low or high levels" {
+  lowest = each(0, 250)
+  values = List.filled_by(6, at => u8(lowest + at))
+  for bits in 1..64 {
+    listed = values.filter(value => ((bits >> (value - lowest)) & 1) == 1)
+    levels = Levels(listed)
+    for start in values {
+      for target in values {
+        for fraction in [0, 1, one / 4, one / 2 - 1, one / 2, one / 2 + 1, one - 1, one] {
+          expect levels.blend(start, target, fraction)
+            == model_blend(listed, start, target, fraction)
+        }
+      }
+    }
+  }
+}
