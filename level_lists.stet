@@ -75,3 +75,47 @@ fn Levels.blend(self, start: u8, target: u8, fraction: Fraction) -> u8 {
   half = if start < target { 2 * Int(start) + moved } else { 2 * Int(start) - moved - 1 }
   @nearest[half].clamp(min(start, target), max(start, target))
 }
+
+// Whether a color is the one for a frame that's between a fade's first and its final one.
+pub spec fn is_rounded(
+  shown: Color,
+  start: Color,
+  target: Color,
+  fraction: Int,
+  levels: [u8],
+) -> Bool {
+  if levels.size == 0 { return color.is_nearest(shown, start, target, fraction) }
+  takes_nearest(shown.red, start.red, target.red, fraction, levels)
+    and takes_nearest(shown.green, start.green, target.green, fraction, levels)
+    and takes_nearest(shown.blue, start.blue, target.blue, fraction, levels)
+}
+
+// Whether a value is the nearest level, or else the end of the fade that that level is beyond.
+pub spec fn takes_nearest(
+  value: Int,
+  start: Int,
+  target: Int,
+  fraction: Int,
+  levels: [u8],
+) -> Bool {
+  point = start * one + (target - start) * fraction
+  any level in levels {
+    value == min(max(Int(level), min(start, target)), max(start, target))
+      and (start == target
+        or every other in levels { is_preferred(level, other, point, start, target) })
+  }
+}
+
+// Whether a level is as good a choice as another. The one nearer the fixed-point `point` wins, then
+// the one nearer the target, and then the one nearer the start.
+pub spec fn is_preferred(level: Int, other: Int, point: Int, start: Int, target: Int) -> Bool {
+  if gap(level * one, point) != gap(other * one, point) {
+    gap(level * one, point) < gap(other * one, point)
+  } else if gap(level, target) != gap(other, target) {
+    gap(level, target) < gap(other, target)
+  } else {
+    gap(level, start) <= gap(other, start)
+  }
+}
+
+pub spec fn gap(a: Int, b: Int) -> Int { max(a - b, b - a) }

@@ -8,6 +8,7 @@ must not panic
 import ./color
 import ./entry_lists
 import ./fixed
+import ./level_lists { Levels, Stage, stage_of }
 
 pub type Color = color.Color
 pub type Rgb = color.Rgb
@@ -142,18 +143,25 @@ pub type Plan { pub readonly fade: Fade, pub readonly frames: List<Frame> }
   // The first and the final frames ask for the two ends, and never need correcting.
   claim @frames[0].requested == 0 and @frames[@fade.frame_count].requested == one
 
-  // The curve is obeyed as far as those rules allow, to the nearest value of each channel.
+  // The curve is obeyed as far as those rules allow.
   claim follows_requests(@frames)
-  claim every frame in @frames {
-    every entry in @fade.entries {
-      color.is_nearest(
-        frame.palette[entry],
-        @fade.start[entry],
-        @fade.target[entry],
-        frame.fraction,
-      )
-    }
+
+// Whether each fading channel is as far along as its frame says, to the nearest level. A Plan
+// doesn't keep its levels, so this is claimed by the functions that make one.
+pub spec fn Plan.is_rounded_to(self, levels: [u8]) -> Bool {
+  every number, frame in @frames {
+    levels.size > 0 and (number == 0 or number == @fade.frame_count)
+      or every entry in @fade.entries {
+        level_lists.is_rounded(
+          frame.palette[entry],
+          @fade.start[entry],
+          @fade.target[entry],
+          frame.fraction,
+          levels,
+        )
+      }
   }
+}
 
 // Works out every frame of the fade.
 //
@@ -161,9 +169,14 @@ pub type Plan { pub readonly fade: Fade, pub readonly frames: List<Frame> }
 // moved, from 0 to `one`. It's called once for each frame between the first and the final one, in
 // order. It may return anything: the fade holds still while the curve is below its earlier peak or
 // below 0, and a value above `one` counts as `one`.
-pub fn Fade.plan(self, curve: readonly fn(Fraction) -> Int) -> Plan fails Problem {
+//
+// The levels are the values that a machine's channels can show, in any order. On the frames in
+// between, a fading channel takes the nearest of them, without leaving the range from its start to
+// its target. If there are none, every value is a level.
+pub fn Fade.plan(self, curve: readonly fn(Fraction) -> Int, levels: [u8] = []) -> Plan
+    fails Problem {
   claim succeeds == @is_valid()
-  claim if succeeds { result.fade == self }
+  claim if succeeds { result.fade == self and result.is_rounded_to(levels) }
   claim if fails problem { @is_first_problem(problem) }
   claim if fails { Fade.follow never called }
 
@@ -175,7 +188,7 @@ pub fn Fade.plan(self, curve: readonly fn(Fraction) -> Int) -> Plan fails Proble
   for number in 1..@frame_count { requests.push(curve(progress_at(number, @frame_count))) }
   requests.push(one)
 
-  @follow(requests)
+  @follow(requests, Levels(levels))
 }
 
 // The progress of a frame between the first and the final one. It's rounded up, since a lookup in a
@@ -187,23 +200,26 @@ internal fn progress_at(number: Int, frame_count: Int) -> Fraction {
 }
 
 // Makes the plan from the fraction that's requested for each frame.
-fn Fade.follow(self, requests: [Int]) -> Plan {
+fn Fade.follow(self, requests: [Int], levels: Levels) -> Plan {
   proved require @is_valid() and requests.size == @frame_count + 1
   proved require requests[0] == 0 and requests[@frame_count] == one
-  claim result.fade == self
+  claim result.fade == self and result.is_rounded_to(levels.listed)
   claim every number, frame in result.frames { frame.requested == requests[number] }
-  claim Color.toward.calls.size <= requests.size * @start.size
+  claim Levels.color_at.calls.size <= requests.size * @start.size
 
   fading = @fading_entries()
   var frames = List<Frame>(), fraction: Fraction = 0
   for number, requested in requests {
     invariant frames.size == number and fraction == fraction_before(frames, number)
     invariant follows_requests(frames)
-    invariant Color.toward.calls.size <= number * @start.size
-    invariant every frame in frames { @shows(frame.palette, frame.fraction) }
+    invariant Levels.color_at.calls.size <= number * @start.size
+    invariant every at, frame in frames {
+      @shows(frame.palette, stage_of(at, @frame_count, frame.fraction), levels)
+    }
 
     fraction = requested.clamp(fraction, one)
-    frames.push(Frame { requested, fraction, palette: @palette_at(fading, fraction) })
+    palette = @palette_at(fading, stage_of(number, @frame_count, fraction), levels)
+    frames.push(Frame { requested, fraction, palette })
   }
 
   prove every number in 1..frames.size {
@@ -238,30 +254,30 @@ internal fn Fade.fading_entries(self) -> List<Int> {
 }
 
 // Each frame is worked out from the start palette, so rounding errors don't add up.
-fn Fade.palette_at(self, fading: [Int], fraction: Fraction) -> List<Color> {
+fn Fade.palette_at(self, fading: [Int], stage: Stage, levels: Levels) -> List<Color> {
   proved require @is_valid()
   proved require every entry: Int { fading.has(entry) == @entries.has(entry) }
-  claim @shows(result, fraction)
-  claim Color.toward.calls.size == fading.size
+  claim @shows(result, stage, levels)
+  claim Levels.color_at.calls.size == fading.size
 
   var palette = @start
   for done, entry in fading {
     invariant palette.size == @start.size and every at, start in @start {
       palette[at]
-        == if fading[..done].has(at) { start.toward(@target[at], fraction) } else { start }
+        == if fading[..done].has(at) { levels.color_at(start, @target[at], stage) } else { start }
     }
 
-    palette[entry] = @start[entry].toward(@target[entry], fraction)
+    palette[entry] = levels.color_at(@start[entry], @target[entry], stage)
   }
 
   palette
 }
 
-// Whether a palette is the one for a fraction of the way through the fade.
-spec fn Fade.shows(self, palette: [Color], fraction: Fraction) -> Bool {
+// Whether a palette is the one for a stage of the fade.
+spec fn Fade.shows(self, palette: [Color], stage: Stage, levels: Levels) -> Bool {
   palette.size == @start.size == @target.size and every entry, start in @start {
     palette[entry]
-      == if @entries.has(entry) { start.toward(@target[entry], fraction) } else { start }
+      == if @entries.has(entry) { levels.color_at(start, @target[entry], stage) } else { start }
   }
 }
 

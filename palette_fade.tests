@@ -248,3 +248,132 @@ test "a picture's pixels can be the entries, with no more work on each frame" {
   once_each = Fade { ..fade, entries: pixels[..200] }
   expect fade.plan(progress => progress).frames == once_each.plan(progress => progress).frames
 }
+
+const four_levels: List<u8> = [0, 85, 170, 255]
+const eight_levels: List<u8> = [0, 52, 87, 116, 144, 172, 206, 255]
+
+fn gray_fade(start: Int, target: Int, frame_count: Int) -> Fade {
+  Fade {
+    start: [Color.rgb(start * 0x010101)],
+    target: [Color.rgb(target * 0x010101)],
+    frame_count,
+    entries: [0],
+  }
+}
+
+test "one list of levels serves each channel of the entries that fade" {
+  fade = Fade {
+    start: [Color.rgb(0xff55aa), Color.rgb(0x555555)],
+    target: [Color.rgb(0x00ffaa), black],
+    frame_count: 5,
+    entries: [0],
+  }
+
+  frames = fade.plan(progress => progress, four_levels).frames
+  expect frames.map(frame => frame.palette[0])
+    == [0xff55aa, 0xaa55aa, 0xaaaaaa, 0x55aaaa, 0x55ffaa, 0x00ffaa].map(Color.rgb)
+  expect frames.all(frame => frame.palette[1] == Color.rgb(0x555555))
+}
+
+test "levels may be uneven, in any order and repeated" {
+  shuffled: List<u8> = [255, 0, 144, 52, 52, 206, 87, 172, 116, 0]
+  plan = gray_fade(255, 0, 8).plan(progress => progress, each(eight_levels, shuffled))
+  expect_grays(plan, [255, 206, 206, 172, 116, 87, 52, 52, 0])
+}
+
+test "of two levels that are equally near, a channel takes the one nearer its target" {
+  levels: List<u8> = [0, 100, 200]
+  expect_grays(gray_fade(0, 200, 4).plan(progress => progress, levels), [0, 100, 100, 200, 200])
+  expect_grays(gray_fade(200, 0, 4).plan(progress => progress, levels), [200, 100, 100, 0, 0])
+}
+
+test "a point that's just short of a tie isn't rounded up to it" {
+  expect_grays(gray_fade(0, 52, 2).plan(_ => 32_767, eight_levels), [0, 0, 52])
+  expect_grays(gray_fade(0, 52, 2).plan(_ => 32_768, eight_levels), [0, 52, 52])
+}
+
+test "no list of levels, an empty one and a full one give the same plan" {
+  fade = gray_fade(100, 0, 4)
+  plan = fade.plan(progress => progress)
+  expect_grays(plan, [100, 75, 50, 25, 0])
+  expect fade.plan(progress => progress, []) == plan
+  expect fade.plan(progress => progress, List.filled_by(256, value => u8(value))) == plan
+}
+
+test "a start and a target that aren't levels are kept, and no level outside them is taken" {
+  expect_grays(gray_fade(100, 240, 7).plan(progress => progress, four_levels), [
+    100, 100, 170, 170, 170, 170, 240, 240,
+  ])
+
+  expect_grays(gray_fade(160, 90, 3).plan(progress => progress, four_levels), [160, 160, 90, 90])
+  expect_grays(gray_fade(100, 100, 2).plan(progress => progress, four_levels), [100, 100, 100])
+}
+
+test "only the first and the final frames give up a level that's on the way" {
+  fade = gray_fade(80, 180, 3)
+  expect_grays(fade.plan(_ => -1, four_levels), [80, 85, 85, 180])
+  expect_grays(fade.plan(_ => one + 1, four_levels), [80, 170, 170, 180])
+}
+
+test "levels change neither what's asked of the curve nor what's used" {
+  for answer in [one / 2, 0, 2 * one] { Dial.read_at.answer_next(answer) }
+  frames = black_to_white(4).plan(progress => Dial.read_at(progress), four_levels).frames
+  expect Dial.read_at.calls.map(call => call.args.progress) == [16384, 32768, 49152]
+  expect frames.map(frame => frame.requested) == [0, one / 2, 0, 2 * one, one]
+  expect frames.map(frame => frame.fraction) == [0, one / 2, one / 2, one, one]
+}
+
+// A plain version of one channel's fade through levels, which ranks them all on each frame. The
+// middle one of the start, the best level and the target is the one that stays on the way.
+fn model_with_levels(start: u8, target: u8, values: [Int], levels: [u8]) -> List<u8> {
+  var steps: List<u8> = [start], peak = 0
+  for value in values {
+    peak = max(peak, min(value, 65_536))
+    point = F64(start) + (F64(target) - F64(start)) * F64(peak) / 65536.0
+    ranked = levels.sorted_by(level => {
+      ((F64(level) - point).abs(), (Int(level) - target).abs(), (Int(level) - start).abs())
+    })
+
+    steps.push([start, ranked[0], target].sorted()[1])
+  }
+
+  steps + [target]
+}
+
+test "a plan with levels agrees with a plain model, for any curve" (
+  start: Color,
+  target: Color,
+  curve: List<CurveValue>,
+  first: u8,
+  others: List<u8>,
+) {
+  values = curve.map(value => match value {
+    :tame(fraction) => Int(fraction)
+    :wild(number) => number
+  })
+
+  levels = others + [first]
+  fade = Fade {
+    start: [start, start],
+    target: [target, target],
+    frame_count: values.size + 1,
+    entries: [0],
+  }
+
+  frames = fade.plan(progress => value_at(values, progress), levels).frames
+  shown = frames.map(frame => frame.palette[0])
+  expect shown.map(each => each.red) == model_with_levels(start.red, target.red, values, levels)
+  expect shown.map(each => each.green)
+    == model_with_levels(start.green, target.green, values, levels)
+  expect shown.map(each => each.blue) == model_with_levels(start.blue, target.blue, values, levels)
+  expect frames.all(frame => frame.palette[1] == start)
+  expect fade.plan(progress => value_at(values, progress), levels.reversed() + levels).frames
+    == frames
+}
+
+// If the list is searched on each frame, this runs past the limit on a test's steps.
+test "repeated levels add no work to each frame" {
+  pixels = List.filled_by(1920 * 1080, pixel => eight_levels[pixel % 8])
+  fade = black_to_white(50_000)
+  expect fade.plan(progress => progress, pixels) == fade.plan(progress => progress, eight_levels)
+}

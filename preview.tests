@@ -247,6 +247,21 @@ test "neither preview leaves out any of a full palette, or of a long fade" {
   expect_drawn(svg(plan), plan, 255)
 }
 
+test "the previews show a bad curve's own numbers, and the colors with their levels" {
+  fade = Fade { start: [gray(0)], target: [gray(206)], frame_count: 4, entries: [0] }
+  steps = [0, 32768, 16384, 70000, 65536]
+  plan = fade.plan(progress => steps[progress * 4 / one], [0, 52, 87, 116, 144, 172, 206, 255])
+  expect listing(plan).lines() == [
+    "frame    curve     used  note    [0]",
+    "    0        -  0.00000          #000000",
+    "    1  0.50000  0.50000          #747474",
+    "    2  0.25000  0.50000  held    #747474",
+    "    3  1.06812  1.00000  capped  #cecece",
+    "    4        -  1.00000          #cecece",
+  ]
+  expect fills(svg(plan)) == ["#000000", "#747474", "#747474", "#cecece", "#cecece"]
+}
+
 fn gray(level: u8) -> Color { Color { red: level, green: level, blue: level } }
 
 // Two cues run at once, and entry 2 is in neither.

@@ -2,6 +2,7 @@
 //
 // A function that takes a closure is proved for the closures that the package gives it. These two
 // stand for any curve that a user could write.
+import ./level_lists { Levels }
 import ./palette_fade { Color, Fade, Fraction, Plan, Problem, one }
 import ./timelines { Cue, Timeline, TimelinePlan, TimelineProblem }
 
@@ -13,7 +14,7 @@ spec fn progress_of(number: Int, frame_count: Int) -> Int {
 }
 
 // Every curve whose answer depends only on the progress is some table of answers.
-pub fn plan_with_any_table(fade: Fade, answers: [Int]) -> Plan fails Problem {
+pub fn plan_with_any_table(fade: Fade, answers: [Int], levels: [u8]) -> Plan fails Problem {
   require answers.size == one + 1
   claim succeeds == fade.is_valid()
 
@@ -26,10 +27,10 @@ pub fn plan_with_any_table(fade: Fade, answers: [Int]) -> Plan fails Problem {
 
   // No more colors are worked out than the plan holds, however often an entry is listed.
   claim if succeeds {
-    Color.toward.calls.size <= (fade.frame_count + 1) * fade.start.size
+    Levels.color_at.calls.size <= (fade.frame_count + 1) * fade.start.size
   }
 
-  fade.plan(progress => answers[progress])
+  fade.plan(progress => answers[progress], levels)
 }
 
 // Any other curve reads a port, and may give a different answer each time that it's asked.
@@ -37,7 +38,7 @@ pub port AnyCurve {
   at(progress: Fraction) readonly -> Int
 }
 
-pub fn plan_with_any_answers(fade: Fade) -> Plan fails Problem {
+pub fn plan_with_any_answers(fade: Fade, levels: [u8]) -> Plan fails Problem {
   claim terminates
   claim succeeds == fade.is_valid()
   claim if not fade.is_valid() { AnyCurve.at never called }
@@ -61,7 +62,7 @@ pub fn plan_with_any_answers(fade: Fade) -> Plan fails Problem {
   // However long the fade is, no frame in between is taken for the first or the final one.
   claim every call in AnyCurve.at.calls { 0 < call.args.progress < one }
 
-  fade.plan(progress => AnyCurve.at(progress))
+  fade.plan(progress => AnyCurve.at(progress), levels)
 }
 
 // A call of a cue's curve is proved for the functions that the package stores in a cue. Such a
