@@ -4,12 +4,12 @@ import ./color { Color }
 import ./entry_lists
 import ./fixed { Fraction, one }
 
-// Where a fade is on one of its frames. The two ends are apart from the rest, since they're the
-// start and the target even if those aren't levels.
-pub type Stage = first | between(Fraction) | final
+// Where a fade is on one of its frames. The first and the final frames ignore the levels, since
+// they're the start and the target even if those aren't levels.
+pub data Stage { fraction: Fraction, is_end: Bool }
 
 pub fn stage_of(number: Int, frame_count: Int, fraction: Fraction) -> Stage {
-  if number == 0 { :first } else if number == frame_count { :final } else { :between(fraction) }
+  Stage { fraction, is_end: number == 0 or number == frame_count }
 }
 
 // The midpoint of two levels is a multiple of a half, so the nearest level is the same throughout
@@ -47,17 +47,13 @@ fn quarters_from(half: Int, level: Int) -> Int {
   (4 * level - (2 * half + 1)).abs()
 }
 
-// Returns a fading entry's color.
-pub fn Levels.color_at(self, start: Color, target: Color, stage: Stage) -> Color {
-  match stage {
-    :first => start
-    :final => target
-    :between(fraction) if @nearest.is_empty() => start.toward(target, fraction)
-    :between(fraction) => Color {
-      red: @blend(start.red, target.red, fraction),
-      green: @blend(start.green, target.green, fraction),
-      blue: @blend(start.blue, target.blue, fraction),
-    }
+// Returns a fading entry's color. It's inline so that a fade with no levels loses no speed.
+pub inline fn Levels.color_at(self, start: Color, target: Color, stage: Stage) -> Color {
+  if stage.is_end or @nearest.is_empty() { return start.toward(target, stage.fraction) }
+  Color {
+    red: @blend(start.red, target.red, stage.fraction),
+    green: @blend(start.green, target.green, stage.fraction),
+    blue: @blend(start.blue, target.blue, stage.fraction),
   }
 }
 

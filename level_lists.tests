@@ -37,7 +37,7 @@ test "no levels, and all 256, both give the nearest whole value" (
   fraction: Fraction,
 ) {
   listed = each(List<u8>(), List.filled_by(256, value => u8(value)))
-  expect Levels(listed).color_at(start, target, :between(fraction))
+  expect Levels(listed).color_at(start, target, stage_of(1, 4, fraction))
     == start.toward(target, fraction)
 }
 

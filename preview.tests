@@ -352,6 +352,21 @@ test "a timeline's listing notes each cue that's held or capped" {
     ]
 }
 
+test "a timeline's previews show the colors with their levels, and the same notes" {
+  cues = [table_cue(0, [0], [gray(206)], [0, 32768, 16384, 70000, 65536])]
+  timeline = Timeline { start: [gray(0)], frame_count: 4, cues }
+  plan = timeline.plan([0, 52, 87, 116, 144, 172, 206, 255])
+  expect timeline_listing(plan).lines() == [
+    "frame  note      [0]",
+    "    0            #000000",
+    "    1            #747474",
+    "    2  0 held    #747474",
+    "    3  0 capped  #cecece",
+    "    4            #cecece",
+  ]
+  expect fills(timeline_svg(plan)) == ["#000000", "#747474", "#747474", "#cecece", "#cecece"]
+}
+
 test "a timeline's listing has no note for a cue with no entries, and copes with no cues" {
   cues: List<Cue> = if each(true, false) { [table_cue(0, [], [gray(9)], [0, -1, one])] } else { [] }
   plan = Timeline { start: [gray(0)], frame_count: 2, cues }.plan()

@@ -75,13 +75,14 @@ pub type AnyTable = List<Int> where it.size == one + 1
 
 fn answer_in(progress: Fraction, answers: AnyTable) -> Int { answers[progress] }
 
-pub fn plan_any_timeline(timeline: Timeline) -> TimelinePlan fails TimelineProblem {
+pub fn plan_any_timeline(timeline: Timeline, levels: [u8]) -> TimelinePlan fails TimelineProblem {
   claim terminates
 
-  timeline.plan()
+  timeline.plan(levels)
 }
 
-// Plans the single fade that a cue stands for, from the palette on the cue's beginning frame.
+// Plans the single fade that a cue stands for, from the palette on the cue's beginning frame and
+// with the timeline's levels.
 pub fn single_fade_for(plan: TimelinePlan, number: Size) -> Plan fails Problem {
   require number < plan.timeline.cues.size and plan.timeline.cues[number].entries.size > 0
   claim succeeds
@@ -113,7 +114,7 @@ pub fn single_fade_for(plan: TimelinePlan, number: Size) -> Plan fails Problem {
     entries: cue.entries,
   }
 
-  single = fade.plan(progress => cue.curve(progress))
+  single = fade.plan(progress => cue.curve(progress), plan.levels)
 
   // The two have the same answers from the curve, and so they go as far on each step.
   prove every step, frame in single.frames { frame.requested == cue.requested_on(step) }

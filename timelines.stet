@@ -7,8 +7,8 @@ must not panic
 
 part timeline_check
 
-import ./color
 import ./entry_lists
+import ./level_lists { Levels, Stage, stage_of }
 import ./palette_fade {
   Color, Fraction, Problem, max_color_count, max_frame_count, one, progress_at,
 }
@@ -55,6 +55,9 @@ pub type TimelinePlan {
 
   // There's one for each cue.
   internal readonly runs: List<Run>,
+
+  // The levels, as they were given.
+  internal readonly levels: List<u8>,
 }
   claim @timeline.is_valid() and @palettes.size == @timeline.frame_count + 1
   claim every palette in @palettes { palette.size == @timeline.start.size }
@@ -91,15 +94,17 @@ pub type TimelinePlan {
     }
   }
 
-  // It's then as far along as that cue's run says, to the nearest value of each channel.
+  // It's then as far along as that cue's run says, to the nearest level. The claims above settle
+  // the cue's first and last frames.
   claim every number, cue in @timeline.cues {
-    every step in 0..=cue.frame_count {
+    every step in 1..cue.frame_count {
       every entry in cue.entries {
-        color.is_nearest(
+        level_lists.is_rounded(
           @palettes[cue.begin + step][entry],
           @palettes[cue.begin][entry],
           cue.target[entry],
           @runs[number].fractions[step],
+          @levels,
         )
       }
     }
@@ -121,10 +126,11 @@ internal type SmallFraction = u32 where it <= one
 internal type Correction = obeyed | held | capped
 
 // Works out every frame of the timeline. Each cue's curve is asked and corrected just as in
-// `Fade.plan`, unless the cue has no entries.
-pub fn Timeline.plan(self) -> TimelinePlan fails TimelineProblem {
+// `Fade.plan`, unless the cue has no entries. The levels are as for a single fade, and go for all
+// of the cues.
+pub fn Timeline.plan(self, levels: [u8] = []) -> TimelinePlan fails TimelineProblem {
   claim succeeds == @is_valid()
-  claim if succeeds { identical(result.timeline, self) }
+  claim if succeeds { identical(result.timeline, self) and result.levels == levels }
   claim if fails problem { @is_first_problem(problem) }
   claim if fails { Cue.ask never called and Timeline.follow never called }
 
@@ -142,7 +148,7 @@ pub fn Timeline.plan(self) -> TimelinePlan fails TimelineProblem {
     runs.push(cue.run())
   }
 
-  @follow(runs)
+  @follow(runs, Levels(levels))
 }
 
 fn Cue.run(self) -> Run {
@@ -194,9 +200,9 @@ fn Cue.request(self, step: Int) -> Int {
 fn Cue.ask(self, progress: Fraction) -> Int { @curve(progress) }
 
 // Makes the plan from each cue's run. A frame only looks at the cues that are running on it.
-fn Timeline.follow(self, take runs: List<Run>) -> TimelinePlan {
+fn Timeline.follow(self, take runs: List<Run>, levels: Levels) -> TimelinePlan {
   proved require @is_valid() and @has_runs(runs)
-  claim identical(result.timeline, self)
+  claim identical(result.timeline, self) and result.levels == levels.listed
 
   beginning_on = @cues_by_beginning()
   var palettes: List<List<Color>> = [@start], running = List<Int>()
@@ -204,18 +210,21 @@ fn Timeline.follow(self, take runs: List<Run>) -> TimelinePlan {
     invariant palettes.size == previous + 1 and palettes[0] == @start
     invariant every palette in palettes { palette.size == @start.size }
     invariant every number: Int { running.has(number) == @is_running(number, previous) }
-    invariant every frame in 1..palettes.size { @shows(palettes[frame], frame, palettes, runs) }
+    invariant every frame in 1..palettes.size {
+      @shows(palettes[frame], frame, palettes, runs, levels)
+    }
 
     running = @still_running(running, previous) + beginning_on[previous]
-    palettes.push(@next_palette(palettes, runs, running))
+    palettes.push(@next_palette(palettes, runs, running, levels))
   }
 
   prove every number, cue in @cues {
     every frame in cue.begin..=cue.begin + cue.frame_count {
       every entry in cue.entries {
-        palettes[frame][entry] == palettes[cue.begin][entry].toward(
+        palettes[frame][entry] == levels.color_at(
+          palettes[cue.begin][entry],
           cue.target[entry],
-          runs[number].fractions[frame - cue.begin],
+          cue.stage_on(frame, runs[number]),
         )
       }
     }
@@ -240,7 +249,7 @@ fn Timeline.follow(self, take runs: List<Run>) -> TimelinePlan {
     )
   }
 
-  TimelinePlan { timeline: self, palettes, runs }
+  TimelinePlan { timeline: self, palettes, runs, levels: levels.listed }
 }
 
 // Returns those of a frame's running cues that go on to the next frame.
@@ -284,18 +293,19 @@ fn Timeline.next_palette(
   palettes: [List<Color>],
   runs: [Run],
   running: [Int],
+  levels: Levels,
 ) -> List<Color> {
   proved require @is_valid() and @has_runs(runs) and palettes.size >= 1
   proved require every palette in palettes { palette.size == @start.size }
   proved require every number: Int { running.has(number) == @is_running(number, palettes.size) }
-  claim result.size == @start.size and @shows(result, palettes.size, palettes, runs)
+  claim result.size == @start.size and @shows(result, palettes.size, palettes, runs, levels)
 
   frame = palettes.size
   var palette = palettes[frame - 1]
   for done, number in running {
     invariant palette.size == @start.size
     invariant every other in running[..done] {
-      @cues[other].shows(palette, frame, palettes, runs[other])
+      @cues[other].shows(palette, frame, palettes, runs[other], levels)
     }
 
     invariant every entry in 0..@start.size {
@@ -304,34 +314,39 @@ fn Timeline.next_palette(
 
     cue = @cues[number]
     run = runs[number]
-    blend(
-      edit palette,
-      palettes[cue.begin],
-      cue.target,
-      run.entries,
-      run.fractions[frame - cue.begin],
-    )
+    stage = cue.stage_on(frame, run)
+    blend(edit palette, palettes[cue.begin], cue.target, run.entries, stage, levels)
   }
 
   palette
 }
 
-// Sets these entries to the colors that are a fraction of the way from the start to the target.
-fn blend(
+// Where the cue is on one of the timeline's frames.
+fn Cue.stage_on(self, frame: Int, run: Run) -> Stage {
+  proved require 0 <= @begin <= frame < @begin + run.fractions.size
+
+  stage_of(frame - @begin, @frame_count, run.fractions[frame - @begin])
+}
+
+// Sets these entries to their colors at a stage of the way from the start to the target. It's
+// inline for the sake of shows that have a cue for each entry.
+inline fn blend(
   edit palette: [Color],
   start: [Color],
   target: [Color],
   entries: [Int],
-  fraction: Fraction,
+  stage: Stage,
+  levels: Levels,
 ) {
   proved require palette.size == start.size == target.size
   proved require every entry in entries { 0 <= entry < palette.size }
   claim every at, before in old palette {
-    palette[at] == if entries.has(at) { start[at].toward(target[at], fraction) } else { before }
+    palette[at]
+      == if entries.has(at) { levels.color_at(start[at], target[at], stage) } else { before }
   }
 
   for entry in entries {
-    palette[entry] = start[entry].toward(target[entry], fraction)
+    palette[entry] = levels.color_at(start[entry], target[entry], stage)
   }
 }
 
@@ -354,18 +369,27 @@ spec fn Timeline.shows(
   frame: Int,
   palettes: [List<Color>],
   runs: [Run],
+  levels: Levels,
 ) -> Bool {
   (every number, cue in @cues {
-    if @is_running(number, frame) { cue.shows(palette, frame, palettes, runs[number]) }
+    if @is_running(number, frame) { cue.shows(palette, frame, palettes, runs[number], levels) }
   })
     and every entry in 0..@start.size {
       palette[entry] == palettes[frame - 1][entry] or any cue in @cues { cue.moves(entry, frame) }
     }
 }
 
-spec fn Cue.shows(self, palette: [Color], frame: Int, palettes: [List<Color>], run: Run) -> Bool {
+spec fn Cue.shows(
+  self,
+  palette: [Color],
+  frame: Int,
+  palettes: [List<Color>],
+  run: Run,
+  levels: Levels,
+) -> Bool {
   every entry in @entries {
-    palette[entry] == palettes[@begin][entry].toward(@target[entry], run.fractions[frame - @begin])
+    palette[entry]
+      == levels.color_at(palettes[@begin][entry], @target[entry], @stage_on(frame, run))
   }
 }
 

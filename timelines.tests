@@ -224,6 +224,37 @@ test "a cue over one frame is a cut, and doesn't ask its curve" {
   expect plan.palettes[9] == grays([0, 0, 0, 0]) and plan.palettes[10] == grays([0, 0, 9, 0])
 }
 
+const four_levels: List<u8> = [0, 85, 170, 255]
+
+test "a timeline's levels go for all of its cues" {
+  start = [Color.rgb(0x0055aa)]
+  up = linear_cue(0, 2, [0], grays([255]))
+  down = Cue { ..linear_cue(2, 4, [0], start), curve: curves.ease_out }
+  plan = Timeline { start, frame_count: 7, cues: [up, down] }.plan(four_levels)
+  expect colors_of(plan, 0)
+    == [0x0055aa, 0xaaaaff, 0xffffff, 0xaaaaff, 0x5555aa, 0x0055aa, 0x0055aa, 0x0055aa].map(
+      Color.rgb
+    )
+}
+
+test "a cue lands on a target that isn't a level, and the next one starts from there" {
+  cues = [linear_cue(1, 3, [0], grays([180, 0])), linear_cue(5, 3, [0], grays([30, 0]))]
+  plan = Timeline { start: grays([7, 7]), frame_count: 9, cues }.plan(four_levels)
+  expect colors_of(plan, 0) == grays([7, 7, 85, 85, 180, 180, 170, 85, 30, 30])
+  expect colors_of(plan, 1) == List.filled(10, Color.rgb(0x070707))
+}
+
+test "no list of levels, an empty one and a full one give the same colors" {
+  timeline = Timeline {
+    start: grays([100]),
+    frame_count: 4,
+    cues: [linear_cue(0, 4, [0], grays([0]))],
+  }
+
+  plan = each(timeline.plan(), timeline.plan([]), timeline.plan(List.filled_by(256, at => u8(at))))
+  expect colors_of(plan, 0) == grays([100, 75, 50, 25, 0])
+}
+
 // An Int alone would seldom fall inside a curve's range.
 type Answer = tame(Fraction) | wild(Int)
 type Draft { span: Span, target: [Color; 4], answers: [Answer; 5] }
@@ -238,7 +269,7 @@ fn Draft.cue(self) -> Cue {
 }
 
 // Does what an author would do by hand: plans each cue as a single fade, and copies it in.
-fn merged_by_hand(timeline: Timeline) -> List<List<Color>> {
+fn merged_by_hand(timeline: Timeline, levels: [u8]) -> List<List<Color>> {
   var palettes = List.filled(timeline.frame_count + 1, timeline.start)
   for cue in timeline.cues.sorted_by(cue => cue.begin) {
     fade = Fade {
@@ -248,7 +279,7 @@ fn merged_by_hand(timeline: Timeline) -> List<List<Color>> {
       entries: cue.entries,
     }
 
-    frames = fade.plan(progress => cue.curve(progress)).frames
+    frames = fade.plan(progress => cue.curve(progress), levels).frames
     for frame in cue.begin..=timeline.frame_count {
       shown = frames[min(frame - cue.begin, cue.frame_count)].palette
       for entry in cue.entries { palettes[frame][entry] = shown[entry] }
@@ -261,13 +292,16 @@ fn merged_by_hand(timeline: Timeline) -> List<List<Color>> {
 test "a plan agrees with single fades that are merged by hand" (
   start: [Color; 4],
   drafts: List<Draft>,
+  levels: List<u8>,
 ) {
   var timeline = Timeline { start, frame_count: 10, cues: [] }
   for draft in drafts {
     if model_clash(timeline.cues + [draft.cue()]) is none { timeline.cues.push(draft.cue()) }
   }
 
-  expect timeline.plan().palettes == merged_by_hand(timeline)
+  expect timeline.plan().palettes == merged_by_hand(timeline, [])
+  expect timeline.plan(levels).palettes == merged_by_hand(timeline, levels)
+  expect timeline.plan(levels.reversed() + levels).palettes == timeline.plan(levels).palettes
 }
 
 // If each repeat or each empty cue is looked at on each frame, this runs past the limit on a test's
