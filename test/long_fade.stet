@@ -7,11 +7,14 @@ fn sawtooth(progress: Fraction) -> Int { progress * 3 / 2 - one / 4 - progress %
 fn is_between(value: u8, a: u8, b: u8) -> Bool { min(a, b) <= value <= max(a, b) }
 
 fn main() {
-  check_fade(256, 390_624)   // The most colors.
-  check_fade(99, 1_000_000)  // The most frames.
+  check_fade(256, 390_624, [])   // The most colors.
+  check_fade(99, 1_000_000, [])  // The most frames.
+
+  // Most of the starts and the targets aren't among these levels.
+  check_fade(256, 390_624, [0, 52, 87, 116, 144, 172, 206, 255])
 }
 
-fn check_fade(palette_size: Size, frame_count: Int) {
+fn check_fade(palette_size: Size, frame_count: Int, levels: [u8]) {
   fade = Fade {
     start: List.filled_by(palette_size, entry => Color.rgb(entry * 0x010001)),
     target: List.filled_by(palette_size, entry => Color.rgb(0xff00ff - entry * 0x00ff01)),
@@ -19,7 +22,7 @@ fn check_fade(palette_size: Size, frame_count: Int) {
     entries: List.filled_by(palette_size - 1, at => at + 1),
   }
 
-  frames = fade.plan(sawtooth).frames
+  frames = fade.plan(sawtooth, levels).frames
   if frames[0].palette != fade.start { panic("frame zero isn't the start") }
   if frames[frame_count].palette[1..] != fade.target[1..] { panic("the fade didn't land") }
   for number in 1..=frame_count {

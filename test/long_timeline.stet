@@ -6,30 +6,41 @@ import palette_fade/timelines { Cue, Timeline, TimelinePlan }
 // Climbs past both ends of its range, and keeps falling back on the way.
 fn sawtooth(progress: Fraction) -> Int { progress * 3 / 2 - one / 4 - progress % 1000 * 5 }
 
+const eight_levels: List<u8> = [0, 52, 87, 116, 144, 172, 206, 255]
+
 fn main() {
   // The show, with cues that move every entry, and with 250 at once that move one each.
   for groups in [1, 250] {
     show = timeline_of(256, 36_000, groups, 2_000 / groups)
-    began = Clock.monotonic()
-    plan = show.plan()
-    took = Clock.monotonic() - began
-
-    // It takes 0.3 s at most. The rest is room for a slow or busy machine.
-    if took > 3s { panic("the show took {took}") }
-    check_plan(plan)
+    time_show(show, [])
+    time_show(show, eight_levels)
+    time_show(show, List.filled_by(256, value => u8(value)))
   }
 
-  check_plan(timeline_of(256, 390_624, 256, 1).plan())  // The most colors, all in their own cues.
+  // The most colors, all in their own cues.
+  largest = timeline_of(256, 390_624, 256, 1)
+  check_plan(largest.plan(), [])
+  check_plan(largest.plan(eight_levels), eight_levels)
 
   // The most frames, with a cue for each, and then with a clash at the end of the list.
   var cuts = timeline_of(1, 1_000_000, 1, 1_000_000)
-  check_plan(cuts.plan())
+  check_plan(cuts.plan(), [])
   cuts.cues.push(cuts.cues[999_998])
   cuts.check() catch problem {
     if problem == :clash(1_000_000, 999_998, 0) { return }
   }
 
   panic("the clash wasn't found")
+}
+
+fn time_show(show: Timeline, levels: [u8]) {
+  began = Clock.monotonic()
+  plan = show.plan(levels)
+  took = Clock.monotonic() - began
+
+  // It takes 0.3 s at most. The rest is room for a slow or busy machine.
+  if took > 3s { panic("the show took {took} with {levels.size} levels") }
+  check_plan(plan, levels)
 }
 
 fn palette(size: Size, seed: Int) -> List<Color> {
@@ -53,7 +64,7 @@ fn timeline_of(size: Size, frame_count: Int, groups: Int, cues_each: Int) -> Tim
 }
 
 // Compares each cue with a single fade of just its entries.
-fn check_plan(plan: TimelinePlan) {
+fn check_plan(plan: TimelinePlan, levels: [u8]) {
   if plan.palettes[0] != plan.timeline.start { panic("frame zero isn't the start") }
   for number, cue in plan.timeline.cues {
     fade = Fade {
@@ -63,7 +74,7 @@ fn check_plan(plan: TimelinePlan) {
       entries: List.filled_by(cue.entries.size, at => at),
     }
 
-    for step, frame in fade.plan(sawtooth).frames {
+    for step, frame in fade.plan(sawtooth, levels).frames {
       for at, entry in cue.entries {
         if plan.palettes[cue.begin + step][entry] != frame.palette[at] {
           panic("cue {number} differs from its single fade on step {step}")
