@@ -20,8 +20,11 @@ const half_count = 2 * 255
 // there's no table.
 pub type Levels { pub readonly listed: List<u8>, nearest: List<u8> }
   claim @nearest.size == if @listed.is_empty() { 0 } else { half_count }
+  claim every half, level in @nearest { is_nearest_to(half, level, @listed) }
 
 pub fn Levels.new(listed: [u8]) -> Levels {
+  claim result.listed == listed
+
   if listed.is_empty() { return Levels { listed, nearest: [] } }
 
   distinct = entry_lists.once_each(listed.map(Int), 256)
@@ -31,9 +34,17 @@ pub fn Levels.new(listed: [u8]) -> Levels {
 fn nearest_to(half: Int, levels: [Int]) -> u8 {
   proved require 0 <= half < half_count
   proved require levels.size > 0 and every level in levels { 0 <= level <= 255 }
+  claim levels.has(Int(result))
+  claim every level in levels {
+    gap(4 * result, 2 * half + 1) <= gap(4 * level, 2 * half + 1)
+  }
 
   var nearest = levels[0]
-  for level in levels {
+  for done, level in levels {
+    invariant levels.has(nearest) and every other in levels[..done] {
+      gap(4 * nearest, 2 * half + 1) <= gap(4 * other, 2 * half + 1)
+    }
+
     if quarters_from(half, level) < quarters_from(half, nearest) { nearest = level }
   }
 
@@ -47,8 +58,16 @@ fn quarters_from(half: Int, level: Int) -> Int {
   (4 * level - (2 * half + 1)).abs()
 }
 
+// Whether a level is the one that's nearest to the middle of a half.
+spec fn is_nearest_to(half: Int, level: u8, levels: [u8]) -> Bool {
+  levels.has(level)
+    and every other in levels { gap(4 * level, 2 * half + 1) <= gap(4 * other, 2 * half + 1) }
+}
+
 // Returns a fading entry's color. It's inline so that a fade with no levels loses no speed.
 pub inline fn Levels.color_at(self, start: Color, target: Color, stage: Stage) -> Color {
+  claim is_rounded(result, start, target, stage.fraction, if stage.is_end { [] } else { @listed })
+
   if stage.is_end or @nearest.is_empty() { return start.toward(target, stage.fraction) }
   Color {
     red: @blend(start.red, target.red, stage.fraction),
@@ -59,8 +78,9 @@ pub inline fn Levels.color_at(self, start: Color, target: Color, stage: Stage) -
 
 // Returns the level that's nearest to the point a fraction of the way from start to target. If that
 // level is behind the start or past the target, it returns that end, since no fade may leave them.
-fn Levels.blend(self, start: u8, target: u8, fraction: Fraction) -> u8 {
-  proved require not @nearest.is_empty()
+pub fn Levels.blend(self, start: u8, target: u8, fraction: Fraction) -> u8 {
+  proved require not @listed.is_empty()
+  claim takes_nearest(result, start, target, fraction, @listed)
 
   if start == target { return start }
 
@@ -69,7 +89,37 @@ fn Levels.blend(self, start: u8, target: u8, fraction: Fraction) -> u8 {
   distance = 2 * (Int(target) - start).abs()
   moved = min(distance * fraction / one, distance - 1)
   half = if start < target { 2 * Int(start) + moved } else { 2 * Int(start) - moved - 1 }
+
+  spec point = start * one + (target - start) * fraction
+  prove is_in_half(point, half, start, target)
+  prove every other in @listed { is_preferred(@nearest[half], other, point, start, target) } by {
+    is_nearest_throughout(half, @nearest[half], other, point, start, target)
+  }
+
   @nearest[half].clamp(min(start, target), max(start, target))
+}
+
+spec fn is_in_half(point: Int, half: Int, start: Int, target: Int) -> Bool {
+  past = 2 * point - half * one
+  if start < target {
+    point <= target * one and if point == target * one { past == one } else { 0 <= past < one }
+  } else {
+    point >= target * one and if point == target * one { past == 0 } else { 0 < past <= one }
+  }
+}
+
+// The level that's nearer to the middle of a half is the better one for every point in it.
+proof fn is_nearest_throughout(
+  half: Int,
+  level: Int,
+  other: Int,
+  point: Int,
+  start: Int,
+  target: Int,
+) {
+  require start != target and is_in_half(point, half, start, target)
+  require gap(4 * level, 2 * half + 1) <= gap(4 * other, 2 * half + 1)
+  claim is_preferred(level, other, point, start, target)
 }
 
 // Whether a color is the one for a frame that's between a fade's first and its final one.
@@ -115,3 +165,24 @@ pub spec fn is_preferred(level: Int, other: Int, point: Int, start: Int, target:
 }
 
 pub spec fn gap(a: Int, b: Int) -> Int { max(a - b, b - a) }
+
+// A larger fraction takes a channel at least as far.
+pub proof fn goes_as_far(
+  levels: Levels,
+  start: u8,
+  target: u8,
+  earlier: Fraction,
+  later: Fraction,
+) {
+  require not levels.listed.is_empty() and earlier <= later
+
+  spec before = levels.blend(start, target, earlier)
+  spec after = levels.blend(start, target, later)
+  claim if start <= target { before <= after } else { before >= after }
+
+  prove if start <= target {
+    (target - start) * earlier <= (target - start) * later
+  } else {
+    (target - start) * earlier >= (target - start) * later
+  }
+}

@@ -222,26 +222,46 @@ fn Fade.follow(self, requests: [Int], levels: Levels) -> Plan {
     frames.push(Frame { requested, fraction, palette })
   }
 
+  prove every entry, start in @start { frames[0].palette[entry] == start }
   prove every number in 1..frames.size {
     every entry, target in @target {
       is_on_the_way(frames[number].palette[entry], frames[number - 1].palette[entry], target)
     }
   } by {
-    never_turns_back(@start[entry], target, frames[number - 1].fraction, frames[number].fraction)
+    never_turns_back(
+      levels,
+      @start[entry],
+      target,
+      stage_of(number - 1, @frame_count, frames[number - 1].fraction),
+      stage_of(number, @frame_count, frames[number].fraction),
+    )
   }
 
   Plan { fade: self, frames }
 }
 
-// A larger fraction takes each channel at least as far, and never past its target.
+// A later stage takes each channel at least as far, and never past its target.
 internal proof fn never_turns_back(
+  levels: Levels,
   start: Color,
   target: Color,
-  earlier: Fraction,
-  later: Fraction,
+  earlier: Stage,
+  later: Stage,
 ) {
-  require earlier <= later
-  claim is_on_the_way(start.toward(target, later), start.toward(target, earlier), target)
+  require earlier.fraction <= later.fraction
+  require if earlier.is_end { earlier.fraction == 0 }
+  require if later.is_end { later.fraction == one }
+  claim is_on_the_way(
+    levels.color_at(start, target, later),
+    levels.color_at(start, target, earlier),
+    target,
+  )
+
+  if not levels.listed.is_empty() {
+    level_lists.goes_as_far(levels, start.red, target.red, earlier.fraction, later.fraction)
+    level_lists.goes_as_far(levels, start.green, target.green, earlier.fraction, later.fraction)
+    level_lists.goes_as_far(levels, start.blue, target.blue, earlier.fraction, later.fraction)
+  }
 }
 
 // The entries that take part, once each and in order.

@@ -242,10 +242,11 @@ fn Timeline.follow(self, take runs: List<Run>, levels: Levels) -> TimelinePlan {
     }
   } by {
     palette_fade.never_turns_back(
+      levels,
       palettes[cue.begin][entry],
       cue.target[entry],
-      runs[number].fractions[frame - 1 - cue.begin],
-      runs[number].fractions[frame - cue.begin],
+      cue.stage_on(frame - 1, runs[number]),
+      cue.stage_on(frame, runs[number]),
     )
   }
 
