@@ -136,3 +136,149 @@ proof fn same_fractions(cue: Cue, run: timelines.Run, single: Plan, last: Int) {
 
   if last > 0 { same_fractions(cue, run, single, last - 1) }
 }
+
+spec fn has_same_levels(a: [u8], b: [u8]) -> Bool {
+  every level: u8 { a.has(level) == b.has(level) }
+}
+
+// The order of a fade's levels, and any repeats, make no difference to its colors.
+pub fn plan_fade_twice(fade: Fade, answers: AnyTable, levels: [u8], relisted: [u8]) -> (Plan, Plan)
+    fails Problem {
+  proved require has_same_levels(levels, relisted)
+  claim if succeeds {
+    every number in 0..=fade.frame_count {
+      every entry in 0..fade.start.size {
+        result.0.frames[number].palette[entry] == result.1.frames[number].palette[entry]
+      }
+    }
+  }
+
+  a = plan_with_any_table(fade, answers, levels)
+  b = plan_with_any_table(fade, answers, relisted)
+  proof plans_go_as_far(a, b, fade.frame_count)
+  prove every number in 1..fade.frame_count {
+    every entry in fade.entries {
+      a.frames[number].palette[entry] == b.frames[number].palette[entry]
+    }
+  } by {
+    rounds_one_way(
+      a.frames[number].palette[entry],
+      b.frames[number].palette[entry],
+      fade.start[entry],
+      fade.target[entry],
+      a.frames[number].fraction,
+      levels,
+      relisted,
+    )
+  }
+
+  (a, b)
+}
+
+proof fn plans_go_as_far(a: Plan, b: Plan, last: Int) {
+  require 0 <= last < a.frames.size and a.frames.size == b.frames.size
+  require every number, frame in a.frames { frame.requested == b.frames[number].requested }
+  claim every number in 0..=last { a.frames[number].fraction == b.frames[number].fraction }
+
+  if last > 0 { plans_go_as_far(a, b, last - 1) }
+}
+
+proof fn rounds_one_way(
+  a: Color,
+  b: Color,
+  start: Color,
+  target: Color,
+  fraction: Int,
+  levels: [u8],
+  relisted: [u8],
+) {
+  require has_same_levels(levels, relisted)
+  require level_lists.is_rounded(a, start, target, fraction, levels)
+  require level_lists.is_rounded(b, start, target, fraction, relisted)
+  claim a == b
+
+  prove if levels.size > 0 { relisted.has(levels[0]) }
+  prove if relisted.size > 0 { levels.has(relisted[0]) }
+
+  if levels.size > 0 {
+    takes_one_level(a.red, b.red, start.red, target.red, fraction, levels, relisted)
+    takes_one_level(a.green, b.green, start.green, target.green, fraction, levels, relisted)
+    takes_one_level(a.blue, b.blue, start.blue, target.blue, fraction, levels, relisted)
+  }
+}
+
+proof fn takes_one_level(
+  a: u8,
+  b: u8,
+  start: u8,
+  target: u8,
+  fraction: Int,
+  levels: [u8],
+  relisted: [u8],
+) {
+  require has_same_levels(levels, relisted)
+  require level_lists.takes_nearest(a, start, target, fraction, levels)
+  require level_lists.takes_nearest(b, start, target, fraction, relisted)
+  claim a == b
+
+  prove every level in levels { relisted.has(level) }
+  prove every level in relisted { levels.has(level) }
+}
+
+// Nor do they to a timeline's.
+pub fn plan_timeline_twice(
+  timeline: Timeline,
+  levels: [u8],
+  relisted: [u8],
+) -> (TimelinePlan, TimelinePlan) fails TimelineProblem {
+  proved require has_same_levels(levels, relisted)
+  claim if succeeds { agree_up_to(result.0, result.1, timeline.frame_count) }
+
+  a = timeline.plan(levels)
+  b = timeline.plan(relisted)
+  proof timelines_agree(a, b, timeline.frame_count)
+  (a, b)
+}
+
+spec fn agree_up_to(a: TimelinePlan, b: TimelinePlan, last: Int) -> Bool {
+  every frame in 0..=last {
+    every entry in 0..a.timeline.start.size { a.palettes[frame][entry] == b.palettes[frame][entry] }
+  }
+}
+
+proof fn timelines_agree(a: TimelinePlan, b: TimelinePlan, last: Int) {
+  require identical(a.timeline, b.timeline) and has_same_levels(a.levels, b.levels)
+  require 0 <= last <= a.timeline.frame_count
+  claim agree_up_to(a, b, last)
+
+  if last > 0 {
+    timelines_agree(a, b, last - 1)
+    prove every number, cue in a.timeline.cues {
+      every entry in cue.entries {
+        if cue.begin < last < cue.begin + cue.frame_count {
+          a.palettes[last][entry] == b.palettes[last][entry]
+        }
+      }
+    } by {
+      step = last - cue.begin
+      runs_go_as_far(cue, a.runs[number], b.runs[number], step)
+      rounds_one_way(
+        a.palettes[cue.begin + step][entry],
+        b.palettes[cue.begin + step][entry],
+        a.palettes[cue.begin][entry],
+        cue.target[entry],
+        a.runs[number].fractions[step],
+        a.levels,
+        b.levels,
+      )
+    }
+  }
+}
+
+proof fn runs_go_as_far(cue: Cue, a: timelines.Run, b: timelines.Run, step: Int) {
+  require 0 <= step < a.fractions.size and a.fractions.size == b.fractions.size
+  require cue.is_followed_by(a) and cue.is_followed_by(b)
+  claim a.fractions[step] == b.fractions[step]
+
+  if step > 0 { runs_go_as_far(cue, a, b, step - 1) }
+}
