@@ -282,3 +282,77 @@ proof fn runs_go_as_far(cue: Cue, a: timelines.Run, b: timelines.Run, step: Int)
 
   if step > 0 { runs_go_as_far(cue, a, b, step - 1) }
 }
+
+spec fn can_show(levels: [u8], color: Color) -> Bool {
+  levels.has(color.red) and levels.has(color.green) and levels.has(color.blue)
+}
+
+// A machine that can show an entry's start and its target can show it on every frame.
+pub fn plan_fade_for_machine(fade: Fade, levels: [u8]) -> Plan fails Problem {
+  claim if succeeds {
+    every frame in result.frames {
+      every entry, start in fade.start {
+        if can_show(levels, start) and can_show(levels, fade.target[entry]) {
+          can_show(levels, frame.palette[entry])
+        }
+      }
+    }
+  }
+
+  plan = fade.plan(progress => AnyCurve.at(progress), levels)
+  prove every number in 1..fade.frame_count {
+    every entry in fade.entries {
+      if can_show(levels, fade.start[entry]) and can_show(levels, fade.target[entry]) {
+        can_show(levels, plan.frames[number].palette[entry])
+      }
+    }
+  } by {
+    frame = plan.frames[number]
+    stays_on_levels(
+      frame.palette[entry],
+      fade.start[entry],
+      fade.target[entry],
+      frame.fraction,
+      levels,
+    )
+  }
+
+  plan
+}
+
+proof fn stays_on_levels(shown: Color, start: Color, target: Color, fraction: Int, levels: [u8]) {
+  claim if can_show(levels, start)
+      and can_show(levels, target)
+      and level_lists.is_rounded(shown, start, target, fraction, levels) {
+    can_show(levels, shown)
+  }
+}
+
+// The same goes for an entry of a timeline, if the machine can show the target of each of its cues.
+pub proof fn timeline_stays_on_levels(plan: TimelinePlan, entry: Int, last: Int) {
+  require 0 <= entry < plan.timeline.start.size and 0 <= last < plan.palettes.size
+  require can_show(plan.levels, plan.timeline.start[entry])
+  require every cue in plan.timeline.cues {
+    if cue.entries.has(entry) { can_show(plan.levels, cue.target[entry]) }
+  }
+
+  claim every frame in 0..=last { can_show(plan.levels, plan.palettes[frame][entry]) }
+
+  if last > 0 {
+    timeline_stays_on_levels(plan, entry, last - 1)
+    prove every number, cue in plan.timeline.cues {
+      if cue.entries.has(entry) and cue.begin < last < cue.begin + cue.frame_count {
+        can_show(plan.levels, plan.palettes[last][entry])
+      }
+    } by {
+      step = last - cue.begin
+      stays_on_levels(
+        plan.palettes[cue.begin + step][entry],
+        plan.palettes[cue.begin][entry],
+        cue.target[entry],
+        plan.runs[number].fractions[step],
+        plan.levels,
+      )
+    }
+  }
+}
