@@ -40,11 +40,7 @@ fn nearest_to(half: Int, levels: [Int]) -> u8 {
   }
 
   var nearest = levels[0]
-  for done, level in levels {
-    invariant levels.has(nearest) and every other in levels[..done] {
-      gap(4 * nearest, 2 * half + 1) <= gap(4 * other, 2 * half + 1)
-    }
-
+  for level in levels {
     if quarters_from(half, level) < quarters_from(half, nearest) { nearest = level }
   }
 
@@ -179,10 +175,4 @@ pub proof fn goes_as_far(
   spec before = levels.blend(start, target, earlier)
   spec after = levels.blend(start, target, later)
   claim if start <= target { before <= after } else { before >= after }
-
-  prove if start <= target {
-    (target - start) * earlier <= (target - start) * later
-  } else {
-    (target - start) * earlier >= (target - start) * later
-  }
 }

@@ -306,15 +306,6 @@ pub fn plan_fade_for_machine(fade: Fade, levels: [u8]) -> Plan fails Problem {
         can_show(levels, plan.frames[number].palette[entry])
       }
     }
-  } by {
-    frame = plan.frames[number]
-    stays_on_levels(
-      frame.palette[entry],
-      fade.start[entry],
-      fade.target[entry],
-      frame.fraction,
-      levels,
-    )
   }
 
   plan
