@@ -125,6 +125,24 @@ pub fn single_fade_for(plan: TimelinePlan, number: Size) -> Plan fails Problem {
   // The two have the same answers from the curve, and so they go as far on each step.
   prove every step, frame in single.frames { frame.requested == cue.requested_on(step) }
   proof same_fractions(cue, plan.runs[number], single, cue.frame_count)
+
+  // Both round that point to the same levels, which can only be done in one way.
+  prove every step in 1..cue.frame_count {
+    every entry in cue.entries {
+      plan.palettes[begin + step][entry] == single.frames[step].palette[entry]
+    }
+  } by {
+    rounds_one_way(
+      plan.palettes[begin + step][entry],
+      single.frames[step].palette[entry],
+      plan.palettes[begin][entry],
+      cue.target[entry],
+      single.frames[step].fraction,
+      plan.levels,
+      plan.levels,
+    )
+  }
+
   single
 }
 
