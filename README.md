@@ -1,5 +1,5 @@
 # palette_fade
-Plans fades for indexed-color palettes: to black, to a flash of white, or from one scene's colors to another's. You give it two palettes, a frame count, the entries that take part and a curve. It works out every frame in fixed point, so your game only copies the colors in. Several fades can be planned together, on a [timeline](#timelines).
+Plans fades for indexed-color palettes: to black, to a flash of white, or from one scene's colors to another's. You give it two palettes, a frame count, the entries that take part and a curve. It works out every frame in fixed point, so your game only copies the colors in. Several fades can be planned together, on a [timeline](#timelines), and either kind can keep to a machine's own [levels](#levels).
 
 Add it to your project, where DIR is this folder:
 
@@ -133,6 +133,46 @@ fn flicker(target: [Color]) -> Cue {
 
 A ten-minute show, with 36,000 frames, 256 entries and 2,000 cues, is planned in 0.1 to 0.3 s. A plan needs about as much memory as a single fade's, plus a copy of its `Timeline`, and five bytes for each frame of each cue that has entries. So the largest plans take from 330 MB and 0.7 s, with one cue, to 860 MB and 3 s, with a cue for each entry throughout. The extreme of 50 million colors in one cue adds about 1.3 GB to its timeline. The memory for `check` grows with the palette and the cues, and not with the frames.
 
+## Levels
+Old machines show only a few levels in each channel. Give those to `plan`, after the curve:
+
+```stet
+import retro/palette_fade { Color, Fade }
+import retro/palette_fade/curves
+import retro/palette_fade/preview
+
+const levels: List<u8> = [0, 52, 87, 116, 144, 172, 206, 255]
+
+fn main() {
+  fade = Fade {
+    start: [Color.rgb(0xffffff), Color.rgb(0x34ce90)],
+    target: List.filled(2, Color.rgb(0x000000)),
+    frame_count: 4,
+    entries: [0, 1],
+  }
+
+  plan = fade.plan(curves.linear, levels)
+  Console.print(preview.listing(plan))
+}
+```
+
+The plan and its previews then have the colors that the player will see:
+
+    frame    curve     used  note  [0]      [1]
+        0        -  0.00000        #ffffff  #34ce90
+        1  0.25000  0.25000        #cecece  #349074
+        2  0.50000  0.50000        #747474  #007457
+        3  0.75000  0.75000        #343434  #003434
+        4        -  1.00000        #000000  #000000
+
+For a timeline, write `timeline.plan(levels)`, and they go for all of its cues.
+
+One list serves red, green and blue. It may be in any order, and have repeats. With no list, or an empty one, every value from 0 to 255 is a level. On each frame, a fading channel takes the level that's nearest to the exact point that the fade has reached, and of two, the one nearer its target. Curves are asked, held and capped as they are without levels.
+
+**Your own colors aren't rounded,** so make the start and the targets from your levels. If a start or a target isn't one, the fade still begins and lands on it exactly. In between, the channel stays at its start while the nearest level is behind that, and takes its target once the nearest level is past that. So with the levels 0, 85, 170 and 255, a channel goes from 100 to 240 over 7 frames as 100, 100, 170, 170, 170, 170, 240, 240. Entries that aren't fading keep their colors too.
+
+The ten-minute show is planned in 0.1 to 0.3 s with levels as well. They're sorted out once for each plan, which takes up to 0.2 ms for a list of 256.
+
 ## Previews
 | Call | What it returns |
 |-|-|
@@ -153,27 +193,32 @@ demo/main.stet shows the listing and the picture, for fades named `blackout`, `f
     tmp/demo dusk --svg > tmp/dusk.svg
 
 ## What's proved
-For a single fade, whatever the curve returns:
+For a single fade, whatever the curve returns and whatever the levels are:
 - On frame zero, every entry is its start color.
 - On the final frame, every entry in the fade is exactly its target.
 - From one frame to the next, no channel moves away from its target or passes it.
 - Entries that aren't in the fade keep their start colors on every frame.
 - The curve is called once for each frame between the first and the final one, in order, with that frame's progress, and never for a fade that's refused.
 - That progress is as given above, and is never 0 or `one`. In a fade of up to 65,536 frames, the plain lookup finds each of those frames' own step.
-- Each of those frames uses the curve's answer, held or capped as above, and each fading channel is the nearest whole value to that point, with a tie going toward the target.
+- Each of those frames uses the curve's answer, held or capped as above, and with no levels, each fading channel is the nearest whole value to that point, with a tie going toward the target.
 - A fade is refused only for the reasons above, and always for those. That goes for both `check` and `plan`. The `Problem` has the right numbers, and if there are several, it's the first in that table, with the first bad entry in your list.
 - No plan is over either limit. `check` allocates no memory, and no frame is worked out for a fade that's refused.
 - Planning, the four curves and the previews can't panic, and planning always ends.
 - Planning blends no more colors than the plan holds, however often an entry is listed. The rest of its speed is only tested.
 
-For a timeline, whatever the curves return:
+For a timeline, whatever the curves return and whatever the levels are:
 - Frame 0 is the start palette, and there's a whole palette for each frame up to the final one.
 - Each cue's entries are exactly its target on its last frame, and during the cue none of their channels turns back or passes that target.
 - An entry changes only during a cue that lists it.
-- A cue's entries take exactly the colors of the single fade that starts from its beginning frame, whatever other cues there are. The cue is held and capped on the same frames as that fade. Putting that in the listing's notes is only tested.
+- A cue's entries take exactly the colors of the single fade that starts from its beginning frame and has the same levels, whatever other cues there are. The cue is held and capped on the same frames as that fade. Putting that in the listing's notes is only tested.
 - A cue's curve is asked once for each frame between its first and its last, in order, with the same progress as a single fade's. It's never asked if the cue has no entries, or by `check`, or for a timeline that's refused.
 - A timeline is refused only for the reasons above, and always for those, by both `check` and `plan`. The reason is the first in those tables, with the right numbers, and no frame is worked out.
 - Checking, planning and the previews can't panic, and planning always ends.
+
+With levels, for both a single fade and a cue:
+- On each frame between the first and the last, each fading channel is the level that's nearest to its exact point, with a tie going toward the target. If that level is behind the start or past the target, the channel is at that end.
+- If an entry's start and its targets are made of levels, so is its color on every frame.
+- The order of the levels, and any repeats, make no difference to a plan's colors. That's proved for curves whose answer depends only on the progress.
 
 It's also proved that `Color.rgb` takes a number apart into the right bytes, and that the word which a single fade's listing picks for a frame is "held" or "capped" exactly when the curve was corrected that way, by however little. Putting that word in the table is only tested.
 
@@ -183,7 +228,9 @@ The proofs stop at your curve, which may itself panic or never return, and at me
 
 These are only tested:
 - That the largest plans can be made, in a built program. Their memory was measured by hand.
-- A timeline's speed, including that repeated entries and cues with none add no work to each frame. The memory that checking one takes was measured by hand.
+- That a list of all 256 levels gives the same colors as none, and that repeated levels add no work to each frame.
+- That programs written before there were levels still compile.
+- A timeline's speed, with levels and without, including that repeated entries and cues with none add no work to each frame. The memory that checking one takes was measured by hand.
 - The four curves' shapes, and that they never turn back, at every progress.
 - How a color, a `Problem`, a `TimelineProblem` and a `BadFullBrightness` are printed.
 - What the previews show, by reading them back for generated plans and for a palette of 256, and that the listing prints no two numbers alike.

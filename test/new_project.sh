@@ -38,6 +38,28 @@ expect_listing() {
 
 expect_listing 1 1 6  # The single fade.
 expect_listing 3 2 8  # The flash.
+expect_listing 5 3 6  # The levels.
+
+# A program from before there were levels may name every field, compare plans and pass `plan` by
+# its name.
+cat > src/main.stet <<'END'
+import retro/palette_fade { Fade, Plan }
+import retro/palette_fade/curves
+import retro/palette_fade/timelines { Timeline }
+
+fn main() {
+  asked = Fade { start: [], target: [], frame_count: 6, entries: [] }
+  plan = asked.plan(curves.linear)
+  Plan { fade, frames } = plan
+  Fade { start, target: _, frame_count, entries: _ } = fade
+  timeline = Timeline { start, frame_count, cues: [] }
+  Timeline { start: _, frame_count: _, cues: _ } = timeline
+  palettes = [timeline].map(Timeline.plan)[0].palettes
+  Console.print("{frames.size} {palettes.size} {plan == asked.plan(curves.linear)}")
+}
+END
+stet run > printed.txt 2> errors.txt || fail "an older program doesn't run" errors.txt
+[ "$(cat printed.txt)" = "7 7 true" ] || fail "an older program has changed" printed.txt
 
 # Its fourth example gives a cue a table. A project that has one still passes its own proofs.
 cat > src/main.stet <<END
