@@ -171,7 +171,7 @@ One list serves red, green and blue. It may be in any order, and have repeats. W
 
 **Your own colors aren't rounded,** so make the start and the targets from your levels. If a start or a target isn't one, the fade still begins and lands on it exactly. In between, the channel stays at its start while the nearest level is behind that, and takes its target once the nearest level is past that. So with the levels 0, 85, 170 and 255, a channel goes from 100 to 240 over 7 frames as 100, 100, 170, 170, 170, 170, 240, 240. Entries that aren't fading keep their colors too.
 
-The ten-minute show is planned in 0.1 to 0.3 s with levels as well. They're sorted out once for each plan, which takes up to 0.2 ms for a list of 256.
+The ten-minute show is planned in 0.1 to 0.3 s with levels as well. Each plan first makes a table of them, which takes about 0.2 ms if there are 256.
 
 ## Previews
 | Call | What it returns |

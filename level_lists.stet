@@ -95,6 +95,7 @@ pub fn Levels.blend(self, start: u8, target: u8, fraction: Fraction) -> u8 {
   @nearest[half].clamp(min(start, target), max(start, target))
 }
 
+// Whether a fixed-point `point` of a fade is in a half, by the rule for edges that `blend` gives.
 spec fn is_in_half(point: Int, half: Int, start: Int, target: Int) -> Bool {
   past = 2 * point - half * one
   if start < target {
