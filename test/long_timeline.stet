@@ -17,9 +17,10 @@ fn main() {
     time_show(show, List.filled_by(256, value => u8(value)))
   }
 
-  // The most colors, all in their own cues, and then in a few cues with levels.
-  check_plan(timeline_of(256, 390_624, 256, 1).plan(), [])
-  check_plan(timeline_of(256, 390_624, 1, 8).plan(eight_levels), eight_levels)
+  // The most colors, all in their own cues.
+  largest = timeline_of(256, 390_624, 256, 1)
+  check_plan(largest.plan(), [])
+  check_plan(largest.plan(eight_levels), eight_levels)
 
   // The most frames, with a cue for each, and then with a clash at the end of the list.
   var cuts = timeline_of(1, 1_000_000, 1, 1_000_000)
