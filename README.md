@@ -199,8 +199,8 @@ For a single fade, whatever the curve returns and whatever the levels are:
 - From one frame to the next, no channel moves away from its target or passes it.
 - Entries that aren't in the fade keep their start colors on every frame.
 - The curve is called once for each frame between the first and the final one, in order, with that frame's progress, and never for a fade that's refused.
-- That progress is as given above, and is never 0 or `one`. In a fade of up to 65,536 frames, the plain lookup finds each of those frames' own step.
-- Each of those frames uses the curve's answer, held or capped as above, and with no levels, each fading channel is the nearest whole value to that point, with a tie going toward the target.
+- That progress is the one given under [Curves](#curves), and is never 0 or `one`. In a fade of up to 65,536 frames, the table lookup shown there finds each of those frames' own step.
+- On each of those frames, the fade has reached the point that the curve asked for, after holding or capping. With no levels, each fading channel is the nearest whole value to that point, with a tie going toward the target.
 - A fade is refused only for the reasons above, and always for those. That goes for both `check` and `plan`. The `Problem` has the right numbers, and if there are several, it's the first in that table, with the first bad entry in your list.
 - No plan is over either limit. `check` allocates no memory, and no frame is worked out for a fade that's refused.
 - Planning, the four curves and the previews can't panic, and planning always ends.
@@ -211,20 +211,22 @@ For a timeline, whatever the curves return and whatever the levels are:
 - Each cue's entries are exactly its target on its last frame, and during the cue none of their channels turns back or passes that target.
 - An entry changes only during a cue that lists it.
 - A cue's entries take exactly the colors of the single fade that starts from its beginning frame and has the same levels, whatever other cues there are. The cue is held and capped on the same frames as that fade. Putting that in the listing's notes is only tested.
-- A cue's curve is asked once for each frame between its first and its last, in order, with the same progress as a single fade's. It's never asked if the cue has no entries, or by `check`, or for a timeline that's refused.
+- A cue's curve is asked once for each frame between its first and its last, in order, with the same progress as a single fade's. It's never asked if the cue has no entries, or by `check`, or for a timeline that's refused. The proof counts the calls of one helper that asks the curve. That nothing else asks it is only tested.
 - A timeline is refused only for the reasons above, and always for those, by both `check` and `plan`. The reason is the first in those tables, with the right numbers, and no frame is worked out.
 - Checking, planning and the previews can't panic, and planning always ends.
 
 With levels, for both a single fade and a cue:
-- On each frame between the first and the last, each fading channel is the level that's nearest to its exact point, with a tie going toward the target. If that level is behind the start or past the target, the channel is at that end.
+- On each frame between the first and the last, each fading channel is the level that's nearest to its exact point, with a tie going toward the target. If that level is behind the start or past the target, the channel is at that end. This goes for held and capped frames too, so a channel may leave a start that isn't a level while the fade is held at 0, and stop short of a target that isn't one while it's capped.
 - If an entry's start and its targets are made of levels, so is its color on every frame.
 - The order of the levels, and any repeats, make no difference to a plan's colors. That's proved for curves whose answer depends only on the progress.
 
-It's also proved that `Color.rgb` takes a number apart into the right bytes, and that the word which a single fade's listing picks for a frame is "held" or "capped" exactly when the curve was corrected that way, by however little. Putting that word in the table is only tested.
+It's also proved that `Color.rgb` takes a number apart into the right bytes. And a single fade's note for a frame is "held" or "capped" exactly when the curve was corrected that way, by however little. Putting the note in the listing is only tested.
 
 For a picture, it's proved that a full brightness is refused exactly when it's outside 1 to 255, and that a channel is scaled as described above, which changes nothing at 255. Putting the scaled channels in the picture is only tested.
 
 The proofs stop at your curve, which may itself panic or never return, and at memory, which a plan within the limits, or its preview, can still run out of. They cover a single fade's curve that reads a port, as well as one that doesn't (see proved.stet).
+
+Your own proofs can rely on a single fade's nearest values where you call `plan`, but not in a function that's just handed a `Plan`, which doesn't keep its levels. So an older program that relied on that may now fail `stet prove` and `stet release`, even if it gives no levels (see REVIEWS.md).
 
 These are only tested:
 - That the largest plans can be made, in a built program. Their memory was measured by hand.
