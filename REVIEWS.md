@@ -1,5 +1,42 @@
 # Reviews
 
+## 2027-01-07, a second look after levels (aedcc13)
+One more bug, which also stops a release. No wrong color, refusal or preview was found, and no panic. The bug in the review below is still open.
+
+### Bug: a program with `must not panic` can't be released if it plans a timeline
+Add the package to a new project, and run `stet release` on this:
+
+```stet
+must not panic
+
+import retro/palette_fade/timelines { Timeline }
+
+fn main() {
+  plan = Timeline { start: [], frame_count: 1, cues: [] }.plan()
+  Console.print("{plan.palettes.size}")
+}
+```
+
+- **The right answer:** it's released. Rule 8 in NOTES.md says that nothing in the package panics, so that a project which adds it is told of no unproved guard. README.md calls it proved that checking, planning and previewing a timeline can't panic. This program has no cue, so no curve of its own is to blame.
+- **What happened:** `release: FAILED at src/main.stet:6:59 (unproved)`, since "`plan` may panic". It "reaches an unproved guard at deps/retro.palette_fade/entry_lists.stet:10, and 21 other places that may panic". `stet prove` says NOT READY. `stet add` reports nothing, and `stet build` works and prints 2.
+- README.md's flash example fails the same way with that first line, at both `plan` and `timeline_listing`. Running `stet prove deps` first doesn't help. The user has to settle for `must only panic explicitly`, which is released.
+- Single fades are released with that line, with levels or without, and so is `Timeline.check`. But in a program that also planned and listed a timeline, a single fade's `listing` was refused too.
+- It isn't new with levels: the package at aed4429 fails too.
+
+### For the owner to decide
+- **A published version's claims can't be assumed by its users.** `stet publish DIR palette_fade 1.0` passes, but takes over five minutes, where `stet prove` takes under half a minute. It warns that 122 lines aren't proved for every importer, including the single fade's exact landing, and that five guards in preview.stet and timelines.stet are unproved. So programs have to prove again what they rely on. README.md only describes adding a folder.
+- **Text is accepted as a list of levels,** and its character codes become the levels, with no warning. With `"0, 85, 170, 255"`, as a settings file might give it, white goes to black over 5 frames as 255, 56, 56, 56, 50, 0. With the list, it's 255, 170, 170, 85, 85, 0.
+- **A user's record that holds a `Color` or a `Fade` can't be given `is Json`.** The compiler asks for a line on `Color`, and refuses that line in the user's module. So an author who saves planned frames as JSON has to copy them to a type of their own. `is Bytes` compiles.
+
+### What was tried
+The review below compared the arithmetic with a model, so this one didn't. Apart from the demo and publishing, it was all from new projects that added the package.
+- The largest plans' previews, with levels: both listings and both kinds of picture, up to 6.2 GB of text, through a pipe. Each had the right number of lines, but its colors weren't compared. They took 13 to 27 s, and 5 to 13 GB, as README.md says. Also a million entries over one frame, an empty palette over a million frames, 500,000 cues that are each held, and 4,096 cues at once.
+- A web page that uses the package, under `stet test`. It gave the same answers as a native program for curves at Int's extremes, a cue that ends past them, and a checksum of the ten-minute show with levels. It wasn't timed in a browser.
+- The ten-minute show under `stet run` and `stet build --dev`, which plan it in about 0.2 s.
+- A curve that itself plans a timeline, in a fade and in a cue. A timeline with levels planned in a `const`, by 200 tasks with different levels, and again from its plan's own copy. Changing a timeline after planning it.
+- Users' own claims, before and after levels: that a cue lands, and that a frame at 1.0 is the target where `plan` is called. Both are released.
+- The demo's five pictures, which parse as XML, two of its listings, and bad arguments.
+
 ## 2027-01-07, after levels (f77106b)
 One bug, which stops a release. No wrong color, refusal or preview was found, and no panic.
 
