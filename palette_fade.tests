@@ -315,6 +315,27 @@ test "only the first and the final frames give up a level that's on the way" {
   expect_grays(fade.plan(_ => one + 1, four_levels), [80, 170, 170, 180])
 }
 
+test "a fade that's held at 0 stays at its start, though a level is on the way" {
+  steps = [0, -5, 0, 32768, 65536]
+  plan = gray_fade(140, 255, 4).plan(progress => steps[progress * 4 / one], four_levels)
+  expect_grays(plan, [140, 140, 140, 170, 255])
+}
+
+test "a fade that's capped is at its target, though a level is on the way" {
+  steps = [0, 32768, 70000, 65536, 65536]
+  plan = gray_fade(0, 100, 4).plan(progress => steps[progress * 4 / one], four_levels)
+  expect_grays(plan, [0, 85, 100, 100, 100])
+}
+
+test "a fade that's just past 0, or just short of 1.0, takes the nearest level" {
+  expect_grays(gray_fade(140, 255, 2).plan(_ => 1, four_levels), [140, 170, 255])
+  expect_grays(gray_fade(0, 100, 2).plan(_ => 65_535, four_levels), [0, 85, 100])
+}
+
+test "a target that's midway between two levels is shown at 1.0" {
+  expect_grays(gray_fade(0, 150, 2).plan(_ => 65_536, [0, 100, 200]), [0, 150, 150])
+}
+
 test "levels change neither what's asked of the curve nor what's used" {
   for answer in [one / 2, 0, 2 * one] { Dial.read_at.answer_next(answer) }
   frames = black_to_white(4).plan(progress => Dial.read_at(progress), four_levels).frames

@@ -262,6 +262,31 @@ test "the previews show a bad curve's own numbers, and the colors with their lev
   expect fills(svg(plan)) == ["#000000", "#747474", "#747474", "#cecece", "#cecece"]
 }
 
+test "a listing has the start where it used 0, and the target where it used 1.0, levels or not" {
+  levels: List<u8> = [0, 85, 170, 255]
+  waiting = Fade { start: [gray(140)], target: [gray(255)], frame_count: 4, entries: [0] }
+  held = waiting.plan(progress => lookup(progress, [0, -5, 0, 32768, 65536]), levels)
+  expect listing(held).lines() == [
+    "frame     curve     used  note  [0]",
+    "    0         -  0.00000        #8c8c8c",
+    "    1  -0.00008  0.00000  held  #8c8c8c",
+    "    2   0.00000  0.00000        #8c8c8c",
+    "    3   0.50000  0.50000        #aaaaaa",
+    "    4         -  1.00000        #ffffff",
+  ]
+
+  early = Fade { ..waiting, start: [gray(0)], target: [gray(100)] }
+  capped = early.plan(progress => lookup(progress, [0, 32768, 70000, 65536, 65536]), levels)
+  expect listing(capped).lines() == [
+    "frame    curve     used  note    [0]",
+    "    0        -  0.00000          #000000",
+    "    1  0.50000  0.50000          #555555",
+    "    2  1.06812  1.00000  capped  #646464",
+    "    3  1.00000  1.00000          #646464",
+    "    4        -  1.00000          #646464",
+  ]
+}
+
 fn gray(level: u8) -> Color { Color { red: level, green: level, blue: level } }
 
 // Two cues run at once, and entry 2 is in neither.
@@ -365,6 +390,27 @@ test "a timeline's previews show the colors with their levels, and the same note
     "    4            #cecece",
   ]
   expect fills(timeline_svg(plan)) == ["#000000", "#747474", "#747474", "#cecece", "#cecece"]
+}
+
+test "a cue that's held at 0 is at its start, and one that's capped is at its target" {
+  cues = [
+    table_cue(0, [0], [gray(255)], [0, -5, 0, 32768, 65536]),
+    table_cue(4, [0], [gray(150)], [0, 32768, 70000, 65536, 65536]),
+  ]
+
+  plan = Timeline { start: [gray(140)], frame_count: 8, cues }.plan([0, 85, 170, 255])
+  expect timeline_listing(plan).lines() == [
+    "frame  note      [0]",
+    "    0            #8c8c8c",
+    "    1  0 held    #8c8c8c",
+    "    2            #8c8c8c",
+    "    3            #aaaaaa",
+    "    4            #ffffff",
+    "    5            #aaaaaa",
+    "    6  1 capped  #969696",
+    "    7            #969696",
+    "    8            #969696",
+  ]
 }
 
 test "a timeline's listing has no note for a cue with no entries, and copes with no cues" {
