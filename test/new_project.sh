@@ -2,29 +2,13 @@
 # Adds the package to a new project, and uses it as a user would.
 set -eu
 
-package=$PWD
-project=$(mktemp -d)
-trap 'rm -rf "$project"' EXIT
-cd "$project"
-
-fail() {
-  echo "$1"
-  cat "$2"
-  exit 1
-}
+. test/support/project.sh
 
 # `stet prove` passes even if a module lacks its `must not panic`, and only `stet add` tells.
-stet new . tool empty > /dev/null
-stet add "$package" retro/palette_fade > added.txt 2>&1 || fail "adding it failed" added.txt
+add_package
 if grep -qi 'unproved\|not proved\|panic' added.txt; then
   fail "adding it reported something that isn't proved" added.txt
 fi
-
-# Prints the README's nth block of Stet code.
-example() {
-  awk -v n="$1" '/^```stet/ { inside = ++seen == n; next } /^```/ { inside = 0 } inside' \
-    "$package/README.md"
-}
 
 # Runs one of the README's examples, which has to begin by printing one of its listings. It's given
 # their numbers, and the listing's count of lines.
