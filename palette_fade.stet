@@ -128,10 +128,32 @@ pub type Plan { pub readonly fade: Fade, pub readonly frames: List<Frame> }
     @frames[@fade.frame_count].palette[entry] == @fade.target[entry]
   }
 
+  // Any frame that used 0 shows the start, and any that used 1.0 shows the target.
+  claim every frame in @frames {
+    every entry in @fade.entries {
+      is_exact_at_ends(
+        frame.palette[entry],
+        @fade.start[entry],
+        @fade.target[entry],
+        frame.fraction,
+      )
+    }
+  }
+
   // No channel turns back, or passes its target.
   claim every number in 1..@frames.size {
     every entry, target in @fade.target {
       is_on_the_way(@frames[number].palette[entry], @frames[number - 1].palette[entry], target)
+    }
+  }
+
+  // Of any two frames, the one that used more is at least as far along. So two that used the same
+  // fraction have the same colors.
+  claim every a in @frames, b in @frames {
+    if a.fraction <= b.fraction {
+      every entry, target in @fade.target {
+        is_on_the_way(b.palette[entry], a.palette[entry], target)
+      }
     }
   }
 
@@ -310,6 +332,11 @@ spec fn follows_requests(frames: [Frame]) -> Bool {
 
 spec fn fraction_before(frames: [Frame], number: Int) -> Int {
   if 1 <= number <= frames.size { frames[number - 1].fraction } else { 0 }
+}
+
+// Whether a color is the start if its frame used 0, and the target if it used 1.0.
+pub spec fn is_exact_at_ends(shown: Color, start: Color, target: Color, fraction: Int) -> Bool {
+  (fraction != 0 or shown == start) and (fraction != 65_536 or shown == target)
 }
 
 // Whether each channel of a color lies between the previous color's and the target's.

@@ -73,6 +73,20 @@ pub type TimelinePlan {
     }
   }
 
+  // Any step of a cue that used 0 shows its start, and any that used 1.0 shows its target.
+  claim every number, cue in @timeline.cues {
+    every step in 0..=cue.frame_count {
+      every entry in cue.entries {
+        palette_fade.is_exact_at_ends(
+          @palettes[cue.begin + step][entry],
+          @palettes[cue.begin][entry],
+          cue.target[entry],
+          @runs[number].fractions[step],
+        )
+      }
+    }
+  }
+
   // During a cue, no channel of its entries turns back, or passes its target.
   claim every cue in @timeline.cues {
     every frame in cue.begin + 1..=cue.begin + cue.frame_count {
