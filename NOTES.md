@@ -1,7 +1,7 @@
 # Notes
 
 ## Open questions about the spec
-- What should a channel show if its start or its target isn't a level? The ticket for levels has it take the nearest level on each frame, which can clash with rules 1 to 3 and 12, and so with SPEC.md. Those rules win, on just the frames where they clash, as rule 16 says. So such a plan has values that the machine can't show, though only ones that the author gave. The other choice is to refuse it, which rules 6 and 14 don't allow today.
+None.
 
 ## Rules that must always hold
 Rules 1 to 7 are for a single fade, 8 to 11 for a cue as well, 12 to 15 for a timeline, and the rest for levels in either.
@@ -25,9 +25,9 @@ Rules 1 to 7 are for a single fade, 8 to 11 for a cue as well, 12 to 15 for a ti
     - The plan would hold more than 100,000,000 colors, counted as in rule 6.
     - Two cues share an entry, and overlap by more than the frame where they meet. It's the first cue that clashes with one listed before it, the first of those, and the lowest entry that they share.
 15. A cue's curve is asked as in rule 7, unless the cue has no entries. Then it's never asked.
-16. On each frame between the first and the last, a fading channel takes the level that's nearest to the exact point that it has reached. Of two, it takes the one nearer its target. But if that level is behind its start, it stays at its start, and if it's past its target, it takes its target. The first and the last frames are the start and the target, whether or not those are levels.
+16. On a frame that used 0, each fading channel is its start, and on one that used 1.0, it's its target, whether or not those are levels. On any other frame, it takes the level that's nearest to the exact point that it has reached. Of two, it takes the one nearer its target. But if that level is behind its start, it stays at its start, and if it's past its target, it takes its target.
 17. The order of the levels, and any repeats, make no difference to a plan's colors. With no list, or an empty one, every value is a level.
-18. Programs that give no levels compile and behave as they did before there were any. So `Fade`, `Timeline` and `Plan` have no field for them, which would break a pattern that names every field.
+18. Programs that give no levels compile and behave as they did before there were any. So `Fade`, `Timeline` and `Plan` have no field for them, which would break a pattern that names every field. The owner accepts one exception: between 0 and 1.0, a program can't prove that just any plan has the nearest whole values, since it may have had levels.
 
 ## Other rules
 - A frame count of N gives frames 0 to N, so a count of 1 is a cut. A count of 0 is refused.
@@ -35,8 +35,7 @@ Rules 1 to 7 are for a single fade, 8 to 11 for a cue as well, 12 to 15 for a ti
 - A curve that turns back holds the fade at its peak, until it passes that peak again.
 - The curve isn't asked about the final frame. So the listing has no note for a curve that stops short, and its numbers show the jump.
 - Frame n of N has a progress of n × 65,536 / N, rounded up, but never more than 65,535, since 1.0 belongs to the final frame.
-- A channel that has reached a target which is midway between two levels counts the one on its start's side as the nearest.
-- Levels apply while a fade is held at 0 or capped, too. So a start that isn't a level may move on frame 1 though the curve hasn't, and a target that isn't one may wait for the final frame.
+- A start or a target that isn't a level is neither refused nor rounded, so a plan may have such values, though only ones that the author gave.
 - Levels don't change an entry that isn't fading, or a channel whose start is its target.
 - Channels are blended as they're stored, with no gamma correction.
 - Entries may be listed in any order, or more than once. The list may be empty, and so may the palettes.

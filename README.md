@@ -167,9 +167,9 @@ The plan and its previews then have the colors that the player will see:
 
 For a timeline, write `timeline.plan(levels)`, and they go for all of its cues.
 
-One list serves red, green and blue. It may be in any order, and have repeats. With no list, or an empty one, every value from 0 to 255 is a level. On each frame, a fading channel takes the level that's nearest to the exact point that the fade has reached, and of two, the one nearer its target. Curves are asked, held and capped as they are without levels.
+One list serves red, green and blue. It may be in any order, and have repeats. With no list, or an empty one, every value from 0 to 255 is a level. While the fade is between 0 and 1.0, a fading channel takes the level that's nearest to the exact point that it has reached, and of two, the one nearer its target. Curves are asked, held and capped as they are without levels.
 
-**Your own colors aren't rounded,** so make the start and the targets from your levels. If a start or a target isn't one, the fade still begins and lands on it exactly. In between, the channel stays at its start while the nearest level is behind that, and takes its target once the nearest level is past that. So with the levels 0, 85, 170 and 255, a channel goes from 100 to 240 over 7 frames as 100, 100, 170, 170, 170, 170, 240, 240. Entries that aren't fading keep their colors too.
+**Your own colors aren't rounded,** so make the start and the targets from your levels. One that isn't a level isn't refused, either. Any frame that used 0 shows the start exactly, and any that used 1.0 shows the target, so a fade with a delay waits, and a game can stop copying at 1.0. In between, the channel stays at its start while the nearest level is behind that, and takes its target once the nearest level is past that. So with the levels 0, 85, 170 and 255, a channel goes from 100 to 240 over 7 frames as 100, 100, 170, 170, 170, 170, 240, 240. Entries that aren't fading keep their colors too.
 
 The ten-minute show is planned in 0.1 to 0.3 s with levels as well. Each plan first makes a table of them, which takes about 0.2 ms if there are 256.
 
@@ -196,7 +196,8 @@ demo/main.stet shows the listing and the picture, for fades named `blackout`, `f
 For a single fade, whatever the curve returns and whatever the levels are:
 - On frame zero, every entry is its start color.
 - On the final frame, every entry in the fade is exactly its target.
-- From one frame to the next, no channel moves away from its target or passes it.
+- On any frame that used 0, every entry is its start color, and on any that used 1.0, every entry in the fade is its target.
+- From one frame to the next, no channel moves away from its target or passes it. Two frames that used the same fraction have the same colors.
 - Entries that aren't in the fade keep their start colors on every frame.
 - The curve is called once for each frame between the first and the final one, in order, with that frame's progress, and never for a fade that's refused.
 - That progress is the one given under [Curves](#curves), and is never 0 or `one`. In a fade of up to 65,536 frames, the table lookup shown there finds each of those frames' own step.
@@ -209,6 +210,7 @@ For a single fade, whatever the curve returns and whatever the levels are:
 For a timeline, whatever the curves return and whatever the levels are:
 - Frame 0 is the start palette, and there's a whole palette for each frame up to the final one.
 - Each cue's entries are exactly its target on its last frame, and during the cue none of their channels turns back or passes that target.
+- On any frame where a cue used 0, its entries have the colors of its beginning frame, and on any where it used 1.0, they're its target.
 - An entry changes only during a cue that lists it.
 - A cue's entries take exactly the colors of the single fade that starts from its beginning frame and has the same levels, whatever other cues there are. The cue is held and capped on the same frames as that fade. Putting that in the listing's notes is only tested.
 - A cue's curve is asked once for each frame between its first and its last, in order, with the same progress as a single fade's. It's never asked if the cue has no entries, or by `check`, or for a timeline that's refused. The proof counts the calls of one helper that asks the curve. That nothing else asks it is only tested.
@@ -216,7 +218,7 @@ For a timeline, whatever the curves return and whatever the levels are:
 - Checking, planning and the previews can't panic, and planning always ends.
 
 With levels, for both a single fade and a cue:
-- On each frame between the first and the last, each fading channel is the level that's nearest to its exact point, with a tie going toward the target. If that level is behind the start or past the target, the channel is at that end. This goes for held and capped frames too, so a channel may leave a start that isn't a level while the fade is held at 0, and stop short of a target that isn't one while it's capped.
+- On each frame that used more than 0 and less than 1.0, each fading channel is the level that's nearest to its exact point, with a tie going toward the target. If that level is behind the start or past the target, the channel is at that end.
 - If an entry's start and its targets are made of levels, so is its color on every frame.
 - The order of the levels, and any repeats, make no difference to a plan's colors. That's proved for curves whose answer depends only on the progress.
 
@@ -226,12 +228,12 @@ For a picture, it's proved that a full brightness is refused exactly when it's o
 
 The proofs stop at your curve, which may itself panic or never return, and at memory, which a plan within the limits, or its preview, can still run out of. They cover a single fade's curve that reads a port, as well as one that doesn't (see proved.stet).
 
-Your own proofs can rely on a single fade's nearest values where you call `plan`, but not in a function that's just handed a `Plan`, which doesn't keep its levels. So an older program that relied on that may now fail `stet prove` and `stet release`, even if it gives no levels (see REVIEWS.md).
+Your own proofs can rely on a single fade's nearest values where you call `plan`. A function that's just handed a `Plan` can prove that a frame which used 0 shows the start, and that one which used 1.0 shows the target. But in between, it can't prove that the plan has the nearest whole values, since it may have had levels. So a program from before levels that relied on that is no longer released.
 
 These are only tested:
 - That the largest plans can be made, in a built program. Their memory was measured by hand.
 - That a list of all 256 levels gives the same colors as none, and that repeated levels add no work to each frame.
-- That programs written before there were levels still compile.
+- That programs written before there were levels still compile, and that three whose proofs rely on a `Plan` are still released.
 - A timeline's speed, with levels and without, including that repeated entries and cues with none add no work to each frame. The memory that checking one takes was measured by hand.
 - The four curves' shapes, and that they never turn back, at every progress.
 - How a color, a `Problem`, a `TimelineProblem` and a `BadFullBrightness` are printed.

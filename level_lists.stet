@@ -4,14 +4,6 @@ import ./color { Color }
 import ./entry_lists
 import ./fixed { Fraction, one }
 
-// Where a fade is on one of its frames. The first and the final frames ignore the levels, since
-// they're the start and the target even if those aren't levels.
-pub data Stage { fraction: Fraction, is_end: Bool }
-
-pub fn stage_of(number: Int, frame_count: Int, fraction: Fraction) -> Stage {
-  Stage { fraction, is_end: number == 0 or number == frame_count }
-}
-
 // The midpoint of two levels is a multiple of a half, so the nearest level is the same throughout
 // each half of a unit. Half n runs from n / 2 to (n + 1) / 2.
 const half_count = 2 * 255
@@ -60,48 +52,51 @@ spec fn is_nearest_to(half: Int, level: u8, levels: [u8]) -> Bool {
     and every other in levels { gap(4 * level, 2 * half + 1) <= gap(4 * other, 2 * half + 1) }
 }
 
-// Returns a fading entry's color. It's inline so that a fade with no levels loses no speed.
-pub inline fn Levels.color_at(self, start: Color, target: Color, stage: Stage) -> Color {
-  claim is_rounded(result, start, target, stage.fraction, if stage.is_end { [] } else { @listed })
+// Returns a fading entry's color. At 0 and at `one`, that's its start and its target, even if those
+// aren't levels. It's inline so that a fade with no levels loses no speed.
+pub inline fn Levels.color_at(self, start: Color, target: Color, fraction: Fraction) -> Color {
+  claim is_rounded(result, start, target, fraction, @listed)
 
-  if stage.is_end or @nearest.is_empty() { return start.toward(target, stage.fraction) }
+  if fraction == 0 or fraction == one or @nearest.is_empty() {
+    return start.toward(target, fraction)
+  }
+
   Color {
-    red: @blend(start.red, target.red, stage.fraction),
-    green: @blend(start.green, target.green, stage.fraction),
-    blue: @blend(start.blue, target.blue, stage.fraction),
+    red: @blend(start.red, target.red, fraction),
+    green: @blend(start.green, target.green, fraction),
+    blue: @blend(start.blue, target.blue, fraction),
   }
 }
 
 // Returns the level that's nearest to the point a fraction of the way from start to target. If that
 // level is behind the start or past the target, it returns that end, since no fade may leave them.
-pub fn Levels.blend(self, start: u8, target: u8, fraction: Fraction) -> u8 {
-  proved require not @listed.is_empty()
+fn Levels.blend(self, start: u8, target: u8, fraction: Fraction) -> u8 {
+  proved require not @listed.is_empty() and 0 < fraction < one
   claim takes_nearest(result, start, target, fraction, @listed)
 
   if start == target { return start }
 
-  // A point where two halves meet is in the one ahead, so a tie goes toward the target. The target
-  // itself is in the one behind.
-  distance = 2 * (Int(target) - start).abs()
-  moved = min(distance * fraction / one, distance - 1)
+  // A point where two halves meet is in the one ahead, so a tie goes toward the target.
+  moved = 2 * (Int(target) - start).abs() * fraction / one
   half = if start < target { 2 * Int(start) + moved } else { 2 * Int(start) - moved - 1 }
 
   spec point = start * one + (target - start) * fraction
   prove is_in_half(point, half, start, target)
-  prove every other in @listed { is_preferred(@nearest[half], other, point, start, target) } by {
+  prove every other in @listed { is_preferred(@nearest[half], other, point, target) } by {
     is_nearest_throughout(half, @nearest[half], other, point, start, target)
   }
 
   @nearest[half].clamp(min(start, target), max(start, target))
 }
 
-// Whether a fixed-point `point` of a fade is in a half, by the rule for edges that `blend` gives.
+// Whether a fixed-point `point` that's short of the target is in a half, by the rule for edges that
+// `blend` gives.
 spec fn is_in_half(point: Int, half: Int, start: Int, target: Int) -> Bool {
   past = 2 * point - half * one
   if start < target {
-    point <= target * one and if point == target * one { past == one } else { 0 <= past < one }
+    point < target * one and 0 <= past < one
   } else {
-    point >= target * one and if point == target * one { past == 0 } else { 0 < past <= one }
+    point > target * one and 0 < past <= one
   }
 }
 
@@ -116,10 +111,10 @@ proof fn is_nearest_throughout(
 ) {
   require start != target and is_in_half(point, half, start, target)
   require gap(4 * level, 2 * half + 1) <= gap(4 * other, 2 * half + 1)
-  claim is_preferred(level, other, point, start, target)
+  claim is_preferred(level, other, point, target)
 }
 
-// Whether a color is the one for a frame that's between a fade's first and its final one.
+// Whether a color is the one for a frame that used this fraction.
 pub spec fn is_rounded(
   shown: Color,
   start: Color,
@@ -127,6 +122,8 @@ pub spec fn is_rounded(
   fraction: Int,
   levels: [u8],
 ) -> Bool {
+  if fraction == 0 { return shown == start }
+  if fraction == one { return shown == target }
   if levels.size == 0 { return color.is_nearest(shown, start, target, fraction) }
   takes_nearest(shown.red, start.red, target.red, fraction, levels)
     and takes_nearest(shown.green, start.green, target.green, fraction, levels)
@@ -144,20 +141,17 @@ pub spec fn takes_nearest(
   point = start * one + (target - start) * fraction
   any level in levels {
     value == min(max(Int(level), min(start, target)), max(start, target))
-      and (start == target
-        or every other in levels { is_preferred(level, other, point, start, target) })
+      and (start == target or every other in levels { is_preferred(level, other, point, target) })
   }
 }
 
-// Whether a level is as good a choice as another. The one nearer the fixed-point `point` wins, then
-// the one nearer the target, and then the one nearer the start.
-pub spec fn is_preferred(level: Int, other: Int, point: Int, start: Int, target: Int) -> Bool {
+// Whether a level is as good a choice as another. The one nearer the fixed-point `point` wins, and
+// then the one nearer the target.
+pub spec fn is_preferred(level: Int, other: Int, point: Int, target: Int) -> Bool {
   if gap(level * one, point) != gap(other * one, point) {
     gap(level * one, point) < gap(other * one, point)
-  } else if gap(level, target) != gap(other, target) {
-    gap(level, target) < gap(other, target)
   } else {
-    gap(level, start) <= gap(other, start)
+    gap(level, target) <= gap(other, target)
   }
 }
 
@@ -171,7 +165,7 @@ pub proof fn goes_as_far(
   earlier: Fraction,
   later: Fraction,
 ) {
-  require not levels.listed.is_empty() and earlier <= later
+  require not levels.listed.is_empty() and 0 < earlier <= later < one
 
   spec before = levels.blend(start, target, earlier)
   spec after = levels.blend(start, target, later)

@@ -1,5 +1,12 @@
 const four: List<u8> = [0, 85, 170, 255]
 
+fn gray(value: u8) -> Color { Color { red: value, green: value, blue: value } }
+
+// What one channel shows, at any fraction.
+fn Levels.channel_at(self, start: u8, target: u8, fraction: Fraction) -> u8 {
+  @color_at(gray(start), gray(target), fraction).red
+}
+
 test "a channel takes the level that's nearest to its exact point" {
   expect Levels(four).blend(0, 255, one / 5) == 85
   expect Levels(four).blend(255, 0, one / 5) == 170
@@ -15,9 +22,10 @@ test "a tie goes toward the target" {
   expect levels.blend(13, 10, one / 2) == 10 and levels.blend(13, 10, one / 2 - 1) == 13
 }
 
-test "a target that's midway between two levels takes the one that doesn't pass it" {
-  expect Levels([0, 100]).blend(0, 50, one) == 0
-  expect Levels([0, 100]).blend(100, 50, one) == 100
+test "a target that's midway between two levels has the one that doesn't pass it, until 1.0" {
+  levels = Levels([0, 100])
+  expect levels.channel_at(0, 50, one - 1) == 0 and levels.channel_at(0, 50, one) == 50
+  expect levels.channel_at(100, 50, one - 1) == 100 and levels.channel_at(100, 50, one) == 50
 }
 
 test "a level behind the start or past the target gives way to that end" {
@@ -27,8 +35,8 @@ test "a level behind the start or past the target gives way to that end" {
 }
 
 test "the two ends are exact, whatever the levels" (listed: List<u8>, start: Color, target: Color) {
-  expect Levels(listed).color_at(start, target, stage_of(0, 4, 0)) == start
-  expect Levels(listed).color_at(start, target, stage_of(4, 4, one)) == target
+  expect Levels(listed).color_at(start, target, 0) == start
+  expect Levels(listed).color_at(start, target, one) == target
 }
 
 test "no levels, and all 256, both give the nearest whole value" (
@@ -37,16 +45,17 @@ test "no levels, and all 256, both give the nearest whole value" (
   fraction: Fraction,
 ) {
   listed = each(List<u8>(), List.filled_by(256, value => u8(value)))
-  expect Levels(listed).color_at(start, target, stage_of(1, 4, fraction))
-    == start.toward(target, fraction)
+  expect Levels(listed).color_at(start, target, fraction) == start.toward(target, fraction)
 }
 
 // A plain version, which tries every level. It's in floats, which are exact at these sizes.
 fn model_blend(listed: [u8], start: u8, target: u8, fraction: Int) -> u8 {
+  if fraction == 0 { return start }
+  if fraction == 65_536 { return target }
+
   point = F64(start) + (F64(target) - F64(start)) * F64(fraction) / 65536.0
-  nearest = listed.min_by(level => {
-    ((F64(level) - point).abs(), (Int(level) - target).abs(), (Int(level) - start).abs())
-  }) else panic("there's a level")
+  nearest = listed.min_by(level => ((F64(level) - point).abs(), (Int(level) - target).abs()))
+    else panic("there's a level")
 
   nearest.clamp(min(start, target), max(start, target))
 }
@@ -59,7 +68,7 @@ test "a channel agrees with a plain model" (
   fraction: Fraction,
 ) {
   listed = others + [first]
-  expect Levels(listed).blend(start, target, fraction)
+  expect Levels(listed).channel_at(start, target, fraction)
     == model_blend(listed, start, target, fraction)
 }
 
@@ -73,7 +82,7 @@ test "a channel agrees with the model on each side of a tie, for every list of l
     for start in values {
       for target in values {
         for fraction in [0, 1, one / 4, one / 2 - 1, one / 2, one / 2 + 1, one - 1, one] {
-          expect levels.blend(start, target, fraction)
+          expect levels.channel_at(start, target, fraction)
             == model_blend(listed, start, target, fraction)
         }
       }

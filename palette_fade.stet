@@ -8,7 +8,7 @@ must not panic
 import ./color
 import ./entry_lists
 import ./fixed
-import ./level_lists { Levels, Stage, stage_of }
+import ./level_lists { Levels }
 
 pub type Color = color.Color
 pub type Rgb = color.Rgb
@@ -171,17 +171,16 @@ pub type Plan { pub readonly fade: Fade, pub readonly frames: List<Frame> }
 // Whether each fading channel is as far along as its frame says, to the nearest level. A Plan
 // doesn't keep its levels, so this is claimed by the functions that make one.
 pub spec fn Plan.is_rounded_to(self, levels: [u8]) -> Bool {
-  every number, frame in @frames {
-    levels.size > 0 and (number == 0 or number == @fade.frame_count)
-      or every entry in @fade.entries {
-        level_lists.is_rounded(
-          frame.palette[entry],
-          @fade.start[entry],
-          @fade.target[entry],
-          frame.fraction,
-          levels,
-        )
-      }
+  every frame in @frames {
+    every entry in @fade.entries {
+      level_lists.is_rounded(
+        frame.palette[entry],
+        @fade.start[entry],
+        @fade.target[entry],
+        frame.fraction,
+        levels,
+      )
+    }
   }
 }
 
@@ -192,9 +191,9 @@ pub spec fn Plan.is_rounded_to(self, levels: [u8]) -> Bool {
 // order. It may return anything: the fade holds still while the curve is below its earlier peak or
 // below 0, and a value above `one` counts as `one`.
 //
-// The levels are the values that a machine's channels can show, in any order. On the frames in
-// between, a fading channel takes the nearest of them, without leaving the range from its start to
-// its target. If there are none, every value is a level.
+// The levels are the values that a machine's channels can show, in any order. While the fade is
+// between 0 and `one`, a fading channel takes the nearest of them, without leaving the range from
+// its start to its target. If there are none, every value is a level.
 pub fn Fade.plan(self, curve: readonly fn(Fraction) -> Int, levels: [u8] = []) -> Plan
     fails Problem {
   claim succeeds == @is_valid()
@@ -235,54 +234,44 @@ fn Fade.follow(self, requests: [Int], levels: Levels) -> Plan {
     invariant frames.size == number and fraction == fraction_before(frames, number)
     invariant follows_requests(frames)
     invariant Levels.color_at.calls.size <= number * @start.size
-    invariant every at, frame in frames {
-      @shows(frame.palette, stage_of(at, @frame_count, frame.fraction), levels)
-    }
+    invariant every frame in frames { @shows(frame.palette, frame.fraction, levels) }
 
     fraction = requested.clamp(fraction, one)
-    palette = @palette_at(fading, stage_of(number, @frame_count, fraction), levels)
+    palette = @palette_at(fading, fraction, levels)
     frames.push(Frame { requested, fraction, palette })
   }
 
   prove every entry, start in @start { frames[0].palette[entry] == start }
-  prove every number in 1..frames.size {
+  prove every a in frames, b in frames {
     every entry, target in @target {
-      is_on_the_way(frames[number].palette[entry], frames[number - 1].palette[entry], target)
+      if a.fraction <= b.fraction { is_on_the_way(b.palette[entry], a.palette[entry], target) }
     }
   } by {
-    never_turns_back(
-      levels,
-      @start[entry],
-      target,
-      stage_of(number - 1, @frame_count, frames[number - 1].fraction),
-      stage_of(number, @frame_count, frames[number].fraction),
-    )
+    never_turns_back(levels, @start[entry], target, a.fraction, b.fraction)
   }
 
   Plan { fade: self, frames }
 }
 
-// A later stage takes each channel at least as far, and never past its target.
+// A larger fraction takes each channel at least as far, and never past its target.
 internal proof fn never_turns_back(
   levels: Levels,
   start: Color,
   target: Color,
-  earlier: Stage,
-  later: Stage,
+  earlier: Fraction,
+  later: Fraction,
 ) {
-  require earlier.fraction <= later.fraction
-  require if earlier.is_end { earlier.fraction == 0 }
-  require if later.is_end { later.fraction == one }
+  require earlier <= later
   claim is_on_the_way(
     levels.color_at(start, target, later),
     levels.color_at(start, target, earlier),
     target,
   )
 
-  if not levels.listed.is_empty() {
-    level_lists.goes_as_far(levels, start.red, target.red, earlier.fraction, later.fraction)
-    level_lists.goes_as_far(levels, start.green, target.green, earlier.fraction, later.fraction)
-    level_lists.goes_as_far(levels, start.blue, target.blue, earlier.fraction, later.fraction)
+  if not levels.listed.is_empty() and 0 < earlier and later < one {
+    level_lists.goes_as_far(levels, start.red, target.red, earlier, later)
+    level_lists.goes_as_far(levels, start.green, target.green, earlier, later)
+    level_lists.goes_as_far(levels, start.blue, target.blue, earlier, later)
   }
 }
 
@@ -296,30 +285,34 @@ internal fn Fade.fading_entries(self) -> List<Int> {
 }
 
 // Each frame is worked out from the start palette, so rounding errors don't add up.
-fn Fade.palette_at(self, fading: [Int], stage: Stage, levels: Levels) -> List<Color> {
+fn Fade.palette_at(self, fading: [Int], fraction: Fraction, levels: Levels) -> List<Color> {
   proved require @is_valid()
   proved require every entry: Int { fading.has(entry) == @entries.has(entry) }
-  claim @shows(result, stage, levels)
+  claim @shows(result, fraction, levels)
   claim Levels.color_at.calls.size == fading.size
 
   var palette = @start
   for done, entry in fading {
     invariant palette.size == @start.size and every at, start in @start {
       palette[at]
-        == if fading[..done].has(at) { levels.color_at(start, @target[at], stage) } else { start }
+        == if fading[..done].has(at) {
+          levels.color_at(start, @target[at], fraction)
+        } else {
+          start
+        }
     }
 
-    palette[entry] = levels.color_at(@start[entry], @target[entry], stage)
+    palette[entry] = levels.color_at(@start[entry], @target[entry], fraction)
   }
 
   palette
 }
 
-// Whether a palette is the one for a stage of the fade.
-spec fn Fade.shows(self, palette: [Color], stage: Stage, levels: Levels) -> Bool {
+// Whether a palette is the one for a fraction of the fade.
+spec fn Fade.shows(self, palette: [Color], fraction: Fraction, levels: Levels) -> Bool {
   palette.size == @start.size == @target.size and every entry, start in @start {
     palette[entry]
-      == if @entries.has(entry) { levels.color_at(start, @target[entry], stage) } else { start }
+      == if @entries.has(entry) { levels.color_at(start, @target[entry], fraction) } else { start }
   }
 }
 

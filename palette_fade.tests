@@ -309,10 +309,12 @@ test "a start and a target that aren't levels are kept, and no level outside the
   expect_grays(gray_fade(100, 100, 2).plan(progress => progress, four_levels), [100, 100, 100])
 }
 
-test "only the first and the final frames give up a level that's on the way" {
+test "only the frames that used 0 or 1.0 give up a level that's on the way" {
   fade = gray_fade(80, 180, 3)
-  expect_grays(fade.plan(_ => -1, four_levels), [80, 85, 85, 180])
-  expect_grays(fade.plan(_ => one + 1, four_levels), [80, 170, 170, 180])
+  expect_grays(fade.plan(_ => -1, four_levels), [80, 80, 80, 180])
+  expect_grays(fade.plan(_ => 1, four_levels), [80, 85, 85, 180])
+  expect_grays(fade.plan(_ => one - 1, four_levels), [80, 170, 170, 180])
+  expect_grays(fade.plan(_ => one + 1, four_levels), [80, 180, 180, 180])
 }
 
 test "a fade that's held at 0 stays at its start, though a level is on the way" {
@@ -350,11 +352,13 @@ fn model_with_levels(start: u8, target: u8, values: [Int], levels: [u8]) -> List
   var steps: List<u8> = [start], peak = 0
   for value in values {
     peak = max(peak, min(value, 65_536))
-    point = F64(start) + (F64(target) - F64(start)) * F64(peak) / 65536.0
-    ranked = levels.sorted_by(level => {
-      ((F64(level) - point).abs(), (Int(level) - target).abs(), (Int(level) - start).abs())
-    })
+    if peak == 0 or peak == 65_536 {
+      steps.push(if peak == 0 { start } else { target })
+      continue
+    }
 
+    point = F64(start) + (F64(target) - F64(start)) * F64(peak) / 65536.0
+    ranked = levels.sorted_by(level => ((F64(level) - point).abs(), (Int(level) - target).abs()))
     steps.push([start, ranked[0], target].sorted()[1])
   }
 

@@ -218,7 +218,7 @@ proof fn rounds_one_way(
   prove if levels.size > 0 { relisted.has(levels[0]) }
   prove if relisted.size > 0 { levels.has(relisted[0]) }
 
-  if levels.size > 0 {
+  if levels.size > 0 and fraction != 0 and fraction != one {
     takes_one_level(a.red, b.red, start.red, target.red, fraction, levels, relisted)
     takes_one_level(a.green, b.green, start.green, target.green, fraction, levels, relisted)
     takes_one_level(a.blue, b.blue, start.blue, target.blue, fraction, levels, relisted)
@@ -234,7 +234,7 @@ proof fn takes_one_level(
   levels: [u8],
   relisted: [u8],
 ) {
-  require has_same_levels(levels, relisted)
+  require has_same_levels(levels, relisted) and fraction != one
   require level_lists.takes_nearest(a, start, target, fraction, levels)
   require level_lists.takes_nearest(b, start, target, fraction, relisted)
   claim a == b

@@ -8,7 +8,7 @@ must not panic
 part timeline_check
 
 import ./entry_lists
-import ./level_lists { Levels, Stage, stage_of }
+import ./level_lists { Levels }
 import ./palette_fade {
   Color, Fraction, Problem, max_color_count, max_frame_count, one, progress_at,
 }
@@ -108,10 +108,9 @@ pub type TimelinePlan {
     }
   }
 
-  // It's then as far along as that cue's run says, to the nearest level. The claims above settle
-  // the cue's first and last frames.
+  // It's then as far along as that cue's run says, to the nearest level.
   claim every number, cue in @timeline.cues {
-    every step in 1..cue.frame_count {
+    every step in 0..=cue.frame_count {
       every entry in cue.entries {
         level_lists.is_rounded(
           @palettes[cue.begin + step][entry],
@@ -238,7 +237,7 @@ fn Timeline.follow(self, take runs: List<Run>, levels: Levels) -> TimelinePlan {
         palettes[frame][entry] == levels.color_at(
           palettes[cue.begin][entry],
           cue.target[entry],
-          cue.stage_on(frame, runs[number]),
+          cue.fraction_on(frame, runs[number]),
         )
       }
     }
@@ -259,8 +258,8 @@ fn Timeline.follow(self, take runs: List<Run>, levels: Levels) -> TimelinePlan {
       levels,
       palettes[cue.begin][entry],
       cue.target[entry],
-      cue.stage_on(frame - 1, runs[number]),
-      cue.stage_on(frame, runs[number]),
+      cue.fraction_on(frame - 1, runs[number]),
+      cue.fraction_on(frame, runs[number]),
     )
   }
 
@@ -329,39 +328,39 @@ fn Timeline.next_palette(
 
     cue = @cues[number]
     run = runs[number]
-    stage = cue.stage_on(frame, run)
-    blend(edit palette, palettes[cue.begin], cue.target, run.entries, stage, levels)
+    fraction = cue.fraction_on(frame, run)
+    blend(edit palette, palettes[cue.begin], cue.target, run.entries, fraction, levels)
   }
 
   palette
 }
 
-// Where the cue is on one of the timeline's frames.
-fn Cue.stage_on(self, frame: Int, run: Run) -> Stage {
+// How far the cue has gone on one of the timeline's frames.
+fn Cue.fraction_on(self, frame: Int, run: Run) -> Fraction {
   proved require 0 <= @begin <= frame < @begin + run.fractions.size
 
-  stage_of(frame - @begin, @frame_count, run.fractions[frame - @begin])
+  run.fractions[frame - @begin]
 }
 
-// Sets these entries to their colors at a stage of the way from the start to the target. It's
+// Sets these entries to their colors a fraction of the way from the start to the target. It's
 // inline for the sake of shows that have a cue for each entry.
 inline fn blend(
   edit palette: [Color],
   start: [Color],
   target: [Color],
   entries: [Int],
-  stage: Stage,
+  fraction: Fraction,
   levels: Levels,
 ) {
   proved require palette.size == start.size == target.size
   proved require every entry in entries { 0 <= entry < palette.size }
   claim every at, before in old palette {
     palette[at]
-      == if entries.has(at) { levels.color_at(start[at], target[at], stage) } else { before }
+      == if entries.has(at) { levels.color_at(start[at], target[at], fraction) } else { before }
   }
 
   for entry in entries {
-    palette[entry] = levels.color_at(start[entry], target[entry], stage)
+    palette[entry] = levels.color_at(start[entry], target[entry], fraction)
   }
 }
 
@@ -404,7 +403,7 @@ spec fn Cue.shows(
 ) -> Bool {
   every entry in @entries {
     palette[entry]
-      == levels.color_at(palettes[@begin][entry], @target[entry], @stage_on(frame, run))
+      == levels.color_at(palettes[@begin][entry], @target[entry], @fraction_on(frame, run))
   }
 }
 
