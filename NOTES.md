@@ -1,7 +1,7 @@
 # Notes
 
 ## Open questions about the spec
-None.
+- Is a second exception to rule 18 acceptable? A function that's just handed a `TimelinePlan` can't prove anything from what a cue's curve answers, as it could before levels. That took a claim on the type which called the curve, and such a claim breaks rule 8 for importers. It can still be proved where `plan` is called, or with `proved require plan.follows_its_curves()`.
 
 ## Rules that must always hold
 Rules 1 to 7 are for a single fade, 8 to 11 for a cue as well, 12 to 15 for a timeline, and the rest for levels in either.
@@ -13,7 +13,7 @@ Rules 1 to 7 are for a single fade, 8 to 11 for a cue as well, 12 to 15 for a ti
 5. A well-behaved curve is followed: each channel is as far along as the curve says, to the nearest whole value, or as in rule 16 if there are levels. A channel that falls exactly between two values takes the one nearer its target.
 6. A fade that makes sense and is within both limits is always planned, and any other is refused with the reason. The frame count is from 1 to 1,000,000, and a plan holds at most 100,000,000 colors, counted as (frame count + 1) × the palette's size. Of several problems, the palettes' sizes are reported first, then the frame count, then the first bad entry, and then the plan's size. The check and planning refuse the same fades, without using the plan's memory.
 7. The curve is called once for each frame between the first and the final one, in order. It isn't called for those two, or for a fade that's refused.
-8. Nothing in the package panics, unless memory runs out, so adding it to a project reports no unproved guard.
+8. Nothing in the package panics, unless memory runs out, so adding it to a project reports no unproved guard, and nothing in it stops the release of a game that must not panic.
 9. Listing an entry more than once adds no work to each frame.
 10. The listing shows only answers that the curve gave.
 11. In a fade of up to 65,536 frames, the plain lookup in a table with a value for each frame, `steps[progress * frame_count / one]`, gives frame n the value at step n. Rules 1 to 3 come first, so frames 0 and N are the start and the target whatever the table has for them.

@@ -230,6 +230,8 @@ The proofs stop at your curve, which may itself panic or never return, and at me
 
 Your own proofs can rely on a single fade's nearest values where you call `plan`. A function that's just handed a `Plan` can prove that a frame which used 0 shows the start, and that one which used 1.0 shows the target. But in between, it can't prove that the plan has the nearest whole values, since it may have had levels. So a program from before levels that relied on that is no longer released.
 
+In the same way, a function that's just handed a `TimelinePlan` doesn't know what its cues' curves answered. If a proof needs that, give the function `proved require plan.follows_its_curves()`, which holds of every plan that `plan` returns.
+
 These are only tested:
 - That the largest plans can be made, in a built program. Their memory was measured by hand.
 - That a list of all 256 levels gives the same colors as none, and that repeated levels add no work to each frame.
@@ -238,6 +240,7 @@ These are only tested:
 - The four curves' shapes, and that they never turn back, at every progress.
 - How a color, a `Problem`, a `TimelineProblem` and a `BadFullBrightness` are printed.
 - What the previews show, by reading them back for generated plans and for a palette of 256, and that the listing prints no two numbers alike.
+- That a game with `must not panic` is released, whichever of the package's functions it calls. A curve of its own that may panic still stops that.
 - The examples above, the demo, and that `stet add` reports nothing unproved.
 
 One thing is checked as your program runs: passing `Color.rgb` a number outside 0 to 0xffffff, or passing a `Fraction` outside 0 to `one`, panics in your code.

@@ -88,7 +88,7 @@ pub fn plan_any_timeline(timeline: Timeline, levels: [u8]) -> TimelinePlan fails
 }
 
 // Plans the single fade that a cue stands for, from the palette on the cue's beginning frame and
-// with the timeline's levels.
+// with the timeline's levels. `Timeline.plan` claims that every plan follows its curves.
 pub fn single_fade_for(plan: TimelinePlan, number: Size) -> Plan fails Problem {
   require number < plan.timeline.cues.size and plan.timeline.cues[number].entries.size > 0
   claim succeeds
@@ -96,7 +96,7 @@ pub fn single_fade_for(plan: TimelinePlan, number: Size) -> Plan fails Problem {
   spec begin = plan.timeline.cues[number].begin
 
   // The cue's entries take exactly that fade's colors, whatever other cues there are.
-  claim if succeeds {
+  claim if succeeds and plan.follows_its_curves() {
     every step, frame in result.frames {
       every entry in plan.timeline.cues[number].entries {
         plan.palettes[begin + step][entry] == frame.palette[entry]
@@ -105,7 +105,7 @@ pub fn single_fade_for(plan: TimelinePlan, number: Size) -> Plan fails Problem {
   }
 
   // It's held and capped on the same steps.
-  claim if succeeds {
+  claim if succeeds and plan.follows_its_curves() {
     every step, frame in result.frames {
       (plan.runs[number].corrections[step] == :held) == (frame.requested < frame.fraction)
         and (plan.runs[number].corrections[step] == :capped) == (frame.requested > frame.fraction)
@@ -124,12 +124,16 @@ pub fn single_fade_for(plan: TimelinePlan, number: Size) -> Plan fails Problem {
 
   // The two have the same answers from the curve, and so they go as far on each step.
   prove every step, frame in single.frames { frame.requested == cue.requested_on(step) }
-  proof same_fractions(cue, plan.runs[number], single, cue.frame_count)
+  proof if plan.follows_its_curves() {
+    same_fractions(cue, plan.runs[number], single, cue.frame_count)
+  }
 
   // Both round that point to the same levels, which can only be done in one way.
   prove every step in 1..cue.frame_count {
     every entry in cue.entries {
-      plan.palettes[begin + step][entry] == single.frames[step].palette[entry]
+      if plan.follows_its_curves() {
+        plan.palettes[begin + step][entry] == single.frames[step].palette[entry]
+      }
     }
   } by {
     rounds_one_way(
@@ -266,6 +270,7 @@ spec fn agree_up_to(a: TimelinePlan, b: TimelinePlan, last: Int) -> Bool {
 
 proof fn timelines_agree(a: TimelinePlan, b: TimelinePlan, last: Int) {
   require identical(a.timeline, b.timeline) and has_same_levels(a.levels, b.levels)
+  require a.follows_its_curves() and b.follows_its_curves()
   require 0 <= last <= a.timeline.frame_count
   claim agree_up_to(a, b, last)
 

@@ -46,7 +46,9 @@ fn Cue.end(self) -> Int {
   @begin + @frame_count
 }
 
-// A timeline's frames. These claims hold of every plan, whichever curves it came from.
+// A timeline's frames. These claims hold of every plan, whichever curves it came from. None of them
+// may call a curve, even through a spec function. An author's curve might not return, so the claims
+// would then be no use in showing an importer that planning and the previews can't panic.
 pub type TimelinePlan {
   pub readonly timeline: Timeline,
 
@@ -123,20 +125,41 @@ pub type TimelinePlan {
     }
   }
 
+// Whether each cue went as far on each step as its curve asked, after holding or capping.
+pub spec fn TimelinePlan.follows_its_curves(self) -> Bool {
+  every number, cue in @timeline.cues { cue.is_followed_by(@runs[number]) }
+}
+
 // What a cue does. Its steps are its frames, counted from its beginning. A cue with no entries has
 // no steps.
-internal data Run {
+internal type Run {
   // The cue's entries, once each.
-  entries: List<Int>,
+  internal readonly entries: List<Int>,
 
   // How far the cue has gone on each step, and whether that's what its curve asked for. A plan may
   // have as many steps as colors, so these are kept small.
-  fractions: List<SmallFraction>,
-  corrections: List<Correction>,
+  internal readonly fractions: List<SmallFraction>,
+  internal readonly corrections: List<Correction>,
 }
+  claim @corrections.size == @fractions.size
+
+  // It begins at 0, and never turns back.
+  claim @fractions.size == 0 or @fractions[0] == 0
+  claim every step in 1..@fractions.size { @fractions[step - 1] <= @fractions[step] }
 
 internal type SmallFraction = u32 where it <= one
 internal type Correction = obeyed | held | capped
+
+// Adds a step that goes as far as was requested, short of turning back or passing the end.
+inline fn Run.add_step(edit self, requested: Int) {
+  proved require @fractions.size > 0 or requested == 0
+
+  fraction = requested.clamp(@fractions.last() else 0, one)
+  @fractions.push(u32(fraction))
+  @corrections.push(
+    if requested < fraction { :held } else if requested > fraction { :capped } else { :obeyed }
+  )
+}
 
 // Works out every frame of the timeline. Each cue's curve is asked and corrected just as in
 // `Fade.plan`, unless the cue has no entries. The levels are as for a single fade, and go for all
@@ -144,6 +167,7 @@ internal type Correction = obeyed | held | capped
 pub fn Timeline.plan(self, levels: [u8] = []) -> TimelinePlan fails TimelineProblem {
   claim succeeds == @is_valid()
   claim if succeeds { identical(result.timeline, self) and result.levels == levels }
+  claim if succeeds { result.follows_its_curves() }
   claim if fails problem { @is_first_problem(problem) }
   claim if fails { Cue.ask never called and Timeline.follow never called }
 
@@ -168,6 +192,7 @@ fn Cue.run(self) -> Run {
   proved require 1 <= @frame_count <= max_frame_count
   proved require every entry in @entries { 0 <= entry < @target.size }
   claim @has_run(result)
+  claim @is_followed_by(result)
 
   // The curve is asked once for each frame in between, in order, unless there are no entries.
   claim Cue.ask.calls.size == @questions()
@@ -183,30 +208,16 @@ fn Cue.run(self) -> Run {
 
   run.fractions.reserve(@frame_count + 1)
   run.corrections.reserve(@frame_count + 1)
-  var fraction: Fraction = 0
-  for step in 0..@frame_count + 1 {
-    invariant run.fractions.size == step and fraction == run.fraction_before(step)
-    invariant @is_followed_by(run)
-    invariant Cue.ask.calls.size == (step - 1).clamp(0, @frame_count - 1)
+  run.add_step(0)
+  for step in 1..@frame_count {
+    invariant run.fractions.size == step and @is_followed_by(run)
+    invariant Cue.ask.calls.size == step - 1
 
-    requested = @request(step)
-    fraction = requested.clamp(fraction, one)
-    run.fractions.push(u32(fraction))
-    run.corrections.push(
-      if requested < fraction { :held } else if requested > fraction { :capped } else { :obeyed }
-    )
+    run.add_step(@ask(progress_at(step, @frame_count)))
   }
 
+  run.add_step(one)
   run
-}
-
-// How far the cue should have gone on a step. The curve isn't asked about the first or the last.
-fn Cue.request(self, step: Int) -> Int {
-  proved require 0 <= step <= @frame_count <= max_frame_count
-  claim result == @requested_on(step)
-
-  if step == 0 { return 0 }
-  if step == @frame_count { one } else { @ask(progress_at(step, @frame_count)) }
 }
 
 // Every call of a curve goes through this, so that claims can count them.
@@ -216,6 +227,7 @@ fn Cue.ask(self, progress: Fraction) -> Int { @curve(progress) }
 fn Timeline.follow(self, take runs: List<Run>, levels: Levels) -> TimelinePlan {
   proved require @is_valid() and @has_runs(runs)
   claim identical(result.timeline, self) and result.levels == levels.listed
+  claim result.runs == old runs
 
   beginning_on = @cues_by_beginning()
   var palettes: List<List<Color>> = [@start], running = List<Int>()
@@ -411,17 +423,18 @@ spec fn Timeline.has_runs(self, runs: [Run]) -> Bool {
   runs.size == @cues.size and every number, cue in @cues { cue.has_run(runs[number]) }
 }
 
+// Whether a run has the cue's entries and steps, and lands. This doesn't depend on the curve.
 spec fn Cue.has_run(self, run: Run) -> Bool {
   (every entry: Int { run.entries.has(entry) == @entries.has(entry) })
     and run.entries.size <= @target.size
     and run.fractions.size == (if @entries.size == 0 { 0 } else { @frame_count + 1 })
-    and @is_followed_by(run)
+    and (run.fractions.size == 0 or run.fractions[run.fractions.size - 1] == one)
 }
 
 // Whether each step goes as far as was requested, short of turning back or passing the end, and
 // says whether it was held or capped.
 internal spec fn Cue.is_followed_by(self, run: Run) -> Bool {
-  run.corrections.size == run.fractions.size and every step, fraction in run.fractions {
+  every step, fraction in run.fractions {
     requested = @requested_on(step)
     fraction == min(max(requested, run.fraction_before(step)), one)
       and (run.corrections[step] == :held) == (requested < fraction)
