@@ -4,7 +4,7 @@
 - Is a second exception to rule 18 acceptable? A function that's just handed a `TimelinePlan` can't prove anything from what a cue's curve answers, as it could before levels. That took a claim on the type which called the curve, and such a claim breaks rule 8 for importers. It can still be proved where `plan` is called, or with `proved require plan.follows_its_curves()`.
 
 ## Rules that must always hold
-Rules 1 to 7 are for a single fade, 8 to 11 for a cue as well, 12 to 15 for a timeline, and the rest for levels in either.
+Rules 1 to 7 are for a single fade, 8 to 11 for a cue as well, 12 to 15 for a timeline, 16 to 18 for levels in either, and 19 for the package.
 
 1. On frame zero, every entry is its start color.
 2. On the final frame, every entry in the fade is exactly its target color, whatever the curve returns.
@@ -28,6 +28,7 @@ Rules 1 to 7 are for a single fade, 8 to 11 for a cue as well, 12 to 15 for a ti
 16. On a frame that used 0, each fading channel is its start, and on one that used 1.0, it's its target, whether or not those are levels. On any other frame, it takes the level that's nearest to the exact point that it has reached. Of two, it takes the one nearer its target. But if that level is behind its start, it stays at its start, and if it's past its target, it takes its target.
 17. The order of the levels, and any repeats, make no difference to a plan's colors. With no list, or an empty one, every value is a level.
 18. Programs that give no levels compile and behave as they did before there were any. So `Fade`, `Timeline` and `Plan` have no field for them, which would break a pattern that names every field. The owner accepts one exception: between 0 and 1.0, a program can't prove that just any plan has the nearest whole values, since it may have had levels.
+19. Publishing warns of no unproved guard, and of no claim that importers can't assume. They can assume at least rules 1 to 4, and that nothing in the package panics. A claim is set aside for them only with its reason, and only if it's still proved here.
 
 ## Other rules
 - A frame count of N gives frames 0 to N, so a count of 1 is a cut. A count of 0 is refused.

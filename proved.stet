@@ -2,6 +2,9 @@
 //
 // A function that takes a closure is proved for the closures that the package gives it. These two
 // stand for any curve that a user could write.
+//
+// allow(not-assumed): no importer can call these, and some are about curves that importers store.
+
 import ./level_lists { Levels }
 import ./palette_fade { Color, Fade, Fraction, Plan, Problem, one }
 import ./timelines { Cue, Timeline, TimelinePlan, TimelineProblem }

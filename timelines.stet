@@ -164,6 +164,8 @@ inline fn Run.add_step(edit self, requested: Int) {
 // Works out every frame of the timeline. Each cue's curve is asked and corrected just as in
 // `Fade.plan`, unless the cue has no entries. The levels are as for a single fade, and go for all
 // of the cues.
+//
+// allow(not-assumed): some of its claims are about curves, which could be any that an importer has.
 pub fn Timeline.plan(self, levels: [u8] = []) -> TimelinePlan fails TimelineProblem {
   claim succeeds == @is_valid()
   claim if succeeds { identical(result.timeline, self) and result.levels == levels }
@@ -182,28 +184,26 @@ pub fn Timeline.plan(self, levels: [u8] = []) -> TimelinePlan fails TimelineProb
   for number, cue in @cues {
     invariant Cue.ask.calls.size == @cues[..number].sum(each => each.questions())
 
-    runs.push(cue.run())
+    runs.push(cue.run(entry_lists.once_each(cue.entries, @start.size)))
   }
 
   @follow(runs, Levels(levels))
 }
 
-fn Cue.run(self) -> Run {
-  proved require 1 <= @frame_count <= max_frame_count
-  proved require every entry in @entries { 0 <= entry < @target.size }
-  claim @has_run(result)
+// Asks the cue's curve about each step. It's given the cue's entries, once each.
+//
+// It has no `proved require`, since publishing can't confirm one on a function that's set aside.
+// allow(not-assumed): its claims are about a curve, which could be any that an importer has.
+fn Cue.run(self, take entries: List<Int>) -> Run {
+  require 1 <= @frame_count <= max_frame_count
+  claim result.entries == old entries and @has_steps(result)
   claim @is_followed_by(result)
 
   // The curve is asked once for each frame in between, in order, unless there are no entries.
   claim Cue.ask.calls.size == @questions()
   claim before Cue.ask(_, progress) { progress == @progress_of(Cue.ask.calls.size + 1) }
 
-  var run = Run {
-    entries: entry_lists.once_each(@entries, @target.size),
-    fractions: [],
-    corrections: [],
-  }
-
+  var run = Run { entries, fractions: [], corrections: [] }
   if @entries.is_empty() { return run }
 
   run.fractions.reserve(@frame_count + 1)
@@ -224,7 +224,9 @@ fn Cue.run(self) -> Run {
 fn Cue.ask(self, progress: Fraction) -> Int { @curve(progress) }
 
 // Makes the plan from each cue's run. A frame only looks at the cues that are running on it.
-fn Timeline.follow(self, take runs: List<Run>, levels: Levels) -> TimelinePlan {
+//
+// It's `internal` so that publishing records its proof, though its only caller is set aside.
+internal fn Timeline.follow(self, take runs: List<Run>, levels: Levels) -> TimelinePlan {
   proved require @is_valid() and @has_runs(runs)
   claim identical(result.timeline, self) and result.levels == levels.listed
   claim result.runs == old runs
@@ -423,12 +425,17 @@ spec fn Timeline.has_runs(self, runs: [Run]) -> Bool {
   runs.size == @cues.size and every number, cue in @cues { cue.has_run(runs[number]) }
 }
 
-// Whether a run has the cue's entries and steps, and lands. This doesn't depend on the curve.
+// Whether a run has the cue's entries and steps. This doesn't depend on the curve.
 spec fn Cue.has_run(self, run: Run) -> Bool {
   (every entry: Int { run.entries.has(entry) == @entries.has(entry) })
     and run.entries.size <= @target.size
-    and run.fractions.size == (if @entries.size == 0 { 0 } else { @frame_count + 1 })
-    and (run.fractions.size == 0 or run.fractions[run.fractions.size - 1] == one)
+    and @has_steps(run)
+}
+
+// Whether a run has a step for each of the cue's frames, and lands, unless the cue has no entries.
+spec fn Cue.has_steps(self, run: Run) -> Bool {
+  if @entries.size == 0 { return run.fractions.size == 0 }
+  0 <= @frame_count == run.fractions.size - 1 and run.fractions[@frame_count] == one
 }
 
 // Whether each step goes as far as was requested, short of turning back or passing the end, and

@@ -5,8 +5,12 @@ set -eu
 
 . test/support/project.sh
 
+# Publishing writes package.proved beside the source, so it's given a copy.
+copy=$(mktemp -d)
+trap 'rm -rf "$project" "$copy"' EXIT
+cp -R "$package"/*.stet "$package"/*.tests "$package/proofs" "$copy"
 published=$project/tmp/published
-(cd "$package" && stet publish "$published" palette_fade 1.0) > published.txt 2>&1 ||
+(cd "$copy" && stet publish "$published" palette_fade 1.0) > published.txt 2>&1 ||
   fail "publishing failed" published.txt
 
 stet add "$published"/*.tar retro/palette_fade > added.txt 2>&1 || fail "adding it failed" added.txt
