@@ -26,7 +26,7 @@ Rules 1 to 7 are for a single fade, 8 to 11 for a cue as well, 12 to 15 for a ti
     - Two cues share an entry, and overlap by more than the frame where they meet. It's the first cue that clashes with one listed before it, the first of those, and the lowest entry that they share.
 15. A cue's curve is asked as in rule 7, unless the cue has no entries. Then it's never asked.
 16. On a frame that used 0, each fading channel is its start, and on one that used 1.0, it's its target, whether or not those are levels. On any other frame, it takes the level that's nearest to the exact point that it has reached. Of two, it takes the one nearer its target. But if that level is behind its start, it stays at its start, and if it's past its target, it takes its target.
-17. The order of the levels, and any repeats, make no difference to a plan's colors. With no list, or an empty one, every value is a level.
+17. A text value doesn't compile as the levels, and any list of bytes does. The order of the levels, and any repeats, make no difference to a plan's colors. With no list, or an empty one, every value is a level.
 18. Programs that give no levels compile and behave as they did before there were any. So `Fade`, `Timeline` and `Plan` have no field for them, which would break a pattern that names every field. The owner accepts one exception: between 0 and 1.0, a program can't prove that just any plan has the nearest whole values, since it may have had levels.
 19. Publishing warns of no unproved guard, and of no claim that importers can't assume. They can assume at least rules 1 to 4, and that nothing in the package panics. A claim is set aside for them only with its reason, and only if it's still proved here.
 

@@ -169,6 +169,8 @@ For a timeline, write `timeline.plan(levels)`, and they go for all of its cues.
 
 One list serves red, green and blue. It may be in any order, and have repeats. With no list, or an empty one, every value from 0 to 255 is a level. While the fade is between 0 and 1.0, a fading channel takes the level that's nearest to the exact point that it has reached, and of two, the one nearer its target. Curves are asked, held and capped as they are without levels.
 
+The levels are bytes, in a List, an array or a slice. A `Text` or a `Str` doesn't compile, so turn a setting such as "0, 85, 170, 255" into numbers first. Don't add `.bytes` to it, as the compiler suggests and `stet check --fix` does, since its character codes then become the levels. That also happens where text can't be told from bytes: with a quoted literal, in the call or in a `const` that has no type, and with text that has been through a `[u8]` parameter of your own. So declare such a parameter as `List<u8>`.
+
 **Your own colors aren't rounded,** so make the start and the targets from your levels. One that isn't a level isn't refused, either. Any frame that used 0 shows the start exactly, and any that used 1.0 shows the target, so a fade with a delay waits, and a game can stop copying at 1.0. In between, the channel stays at its start while the nearest level is behind that, and takes its target once the nearest level is past that. So with the levels 0, 85, 170 and 255, a channel goes from 100 to 240 over 7 frames as 100, 100, 170, 170, 170, 170, 240, 240. Entries that aren't fading keep their colors too.
 
 The ten-minute show is planned in 0.1 to 0.3 s with levels as well. Each plan first makes a table of them, which takes about 0.2 ms if there are 256.
@@ -243,6 +245,7 @@ The claims of `Timeline.plan` itself are set aside, since some are about cues' c
 These are only tested:
 - That the largest plans can be made, in a built program. Their memory was measured by hand.
 - That a list of all 256 levels gives the same colors as none, and that repeated levels add no work to each frame.
+- That a `Text` or a `Str` doesn't compile as levels.
 - That programs written before there were levels still compile, and that three whose proofs rely on a `Plan` are still released.
 - A timeline's speed, with levels and without, including that repeated entries and cues with none add no work to each frame. The memory that checking one takes was measured by hand.
 - The four curves' shapes, and that they never turn back, at every progress.

@@ -193,8 +193,9 @@ pub spec fn Plan.is_rounded_to(self, levels: [u8]) -> Bool {
 //
 // The levels are the values that a machine's channels can show, in any order. While the fade is
 // between 0 and `one`, a fading channel takes the nearest of them, without leaving the range from
-// its start to its target. If there are none, every value is a level.
-pub fn Fade.plan(self, curve: readonly fn(Fraction) -> Int, levels: [u8] = []) -> Plan
+// its start to its target. If there are none, every value is a level. They're a List, and not a
+// slice, so that text can't be passed for them.
+pub fn Fade.plan(self, curve: readonly fn(Fraction) -> Int, levels: List<u8> = []) -> Plan
     fails Problem {
   claim succeeds == @is_valid()
   claim if succeeds { result.fade == self and result.is_rounded_to(levels) }

@@ -166,7 +166,7 @@ inline fn Run.add_step(edit self, requested: Int) {
 // of the cues.
 //
 // allow(not-assumed): some of its claims are about curves, which could be any that an importer has.
-pub fn Timeline.plan(self, levels: [u8] = []) -> TimelinePlan fails TimelineProblem {
+pub fn Timeline.plan(self, levels: List<u8> = []) -> TimelinePlan fails TimelineProblem {
   claim succeeds == @is_valid()
   claim if succeeds { identical(result.timeline, self) and result.levels == levels }
   claim if succeeds { result.follows_its_curves() }

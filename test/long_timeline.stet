@@ -33,7 +33,7 @@ fn main() {
   panic("the clash wasn't found")
 }
 
-fn time_show(show: Timeline, levels: [u8]) {
+fn time_show(show: Timeline, levels: List<u8>) {
   began = Clock.monotonic()
   plan = show.plan(levels)
   took = Clock.monotonic() - began
@@ -64,7 +64,7 @@ fn timeline_of(size: Size, frame_count: Int, groups: Int, cues_each: Int) -> Tim
 }
 
 // Compares each cue with a single fade of just its entries.
-fn check_plan(plan: TimelinePlan, levels: [u8]) {
+fn check_plan(plan: TimelinePlan, levels: List<u8>) {
   if plan.palettes[0] != plan.timeline.start { panic("frame zero isn't the start") }
   for number, cue in plan.timeline.cues {
     fade = Fade {
