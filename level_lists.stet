@@ -80,6 +80,7 @@ fn Levels.blend(self, start: u8, target: u8, fraction: Fraction) -> u8 {
   moved = 2 * (Int(target) - start).abs() * fraction / one
   half = if start < target { 2 * Int(start) + moved } else { 2 * Int(start) - moved - 1 }
 
+  // The exact point is in that half, so the half's level is the nearest to it.
   spec point = start * one + (target - start) * fraction
   prove is_in_half(point, half, start, target)
   prove every other in @listed { is_preferred(@nearest[half], other, point, target) } by {

@@ -33,6 +33,7 @@ pub fn plan_with_any_table(fade: Fade, answers: [Int], levels: [u8]) -> Plan fai
     Levels.color_at.calls.size <= (fade.frame_count + 1) * fade.start.size
   }
 
+  // The code's progress is the one that's specified.
   prove if fade.is_valid() {
     every number in 1..fade.frame_count {
       palette_fade.progress_at(number, fade.frame_count) == progress_of(number, fade.frame_count)
