@@ -240,7 +240,7 @@ A program that adds a published version, and marks it `trusted` in package.stet,
 - Of any `TimelinePlan`, that frame 0 is the start, that each cue lands without turning back, and that an entry changes only during a cue that lists it.
 - When a fade is refused, when `check` refuses a timeline, and with which reason.
 
-The claims of `Timeline.plan` itself are set aside, since some are about cues' curves, which could be any that an importer has. They're still proved here, and your release proves them again for your curves if it relies on them. The rest of the lists above, such as how often a curve is asked and that planning ends, is only proved here.
+The claims of `Timeline.plan` itself are set aside, since some are about cues' curves, which could be any that an importer has. They're still proved here, and your release proves them again for your curves if it relies on them. The claims in proved.stet are set aside too, such as how often a single fade's curve is asked, that planning ends, and that a cue matches its single fade.
 
 These are only tested:
 - That the largest plans can be made, in a built program. Their memory was measured by hand.
