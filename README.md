@@ -236,7 +236,7 @@ In the same way, a function that's just handed a `TimelinePlan` doesn't know wha
 
 A program that adds a published version, and marks it `trusted` in package.stet, can assume these without proving them again:
 - Nothing in the package panics, unless your curve does or memory runs out.
-- A single fade's colors, whatever the curve and the levels: frame zero is the start, the final frame is exactly the target, no channel turns back or passes its target, and the other entries never change. Those are rules 1 to 4 in NOTES.md. So too for the frames that used 0 or 1.0, and for the nearest values.
+- A single fade's colors, whatever the curve and the levels: frame zero is the start, the final frame is exactly the target, no channel turns back or passes its target, and the other entries never change. Those are rules 1 and 2 in NOTES.md. So too for the frames that used 0 or 1.0, and for the nearest values.
 - Of any `TimelinePlan`, that frame 0 is the start, that each cue lands without turning back, and that an entry changes only during a cue that lists it.
 - When a fade is refused, when `check` refuses a timeline, and with which reason.
 
@@ -252,7 +252,7 @@ These are only tested:
 - How a color, a `Problem`, a `TimelineProblem` and a `BadFullBrightness` are printed.
 - What the previews show, by reading them back for generated plans and for a palette of 256, and that the listing prints no two numbers alike.
 - That a game with `must not panic` is released, whichever of the package's functions it calls. A curve of its own that may panic still stops that.
-- That publishing warns of nothing, and that a game which trusts the result can assume rules 1 to 4. That's slow/publish.sh, which is run by hand.
+- That publishing warns of nothing, and that a game which trusts the result can assume rules 1 and 2 for a single fade. That's slow/publish.sh, which is run by hand.
 - The examples above, the demo, and that `stet add` reports nothing unproved.
 
 One thing is checked as your program runs: passing `Color.rgb` a number outside 0 to 0xffffff, or passing a `Fraction` outside 0 to `one`, panics in your code.

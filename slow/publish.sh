@@ -17,7 +17,8 @@ stet add "$published"/*.tar retro/palette_fade > added.txt 2>&1 || fail "adding 
 sed 's/^package retro.*/& trusted/' package.stet > trusting.txt
 mv trusting.txt package.stet
 
-# A game gets rules 1 to 4, and that nothing panics, without proving any line of the package.
+# A game gets rules 1 and 2 of NOTES.md for a single fade, and that nothing panics, without proving
+# any line of the package.
 cat > src/main.stet <<'END'
 must not panic
 
@@ -60,7 +61,7 @@ fn main() {
   Console.print(preview.listing(plan_for(fade, [0, 85, 170, 255])))
 }
 END
-stet prove -v > proved.txt 2>&1 || fail "a game can't rely on rules 1 to 4" proved.txt
+stet prove -v > proved.txt 2>&1 || fail "a game can't rely on rules 1 and 2" proved.txt
 if grep -q '^deps/' proved.txt || ! grep -q 'the claims of retro/palette_fade' proved.txt; then
   fail "a game has to prove the package's claims again" proved.txt
 fi
