@@ -1,6 +1,4 @@
-const four: List<u8> = [0, 85, 170, 255]
-
-fn gray(value: u8) -> Color { Color { red: value, green: value, blue: value } }
+import ./helpers { four_levels, gray }
 
 // What one channel shows, at any fraction.
 fn Levels.channel_at(self, start: u8, target: u8, fraction: Fraction) -> u8 {
@@ -8,8 +6,8 @@ fn Levels.channel_at(self, start: u8, target: u8, fraction: Fraction) -> u8 {
 }
 
 test "a channel takes the level that's nearest to its exact point" {
-  expect Levels(four).blend(0, 255, one / 5) == 85
-  expect Levels(four).blend(255, 0, one / 5) == 170
+  expect Levels(four_levels).blend(0, 255, one / 5) == 85
+  expect Levels(four_levels).blend(255, 0, one / 5) == 170
 
   // The point is 2.6 and then 2.4. Rounded to 3 or 2 first, it would tie.
   expect Levels([0, 6]).blend(0, 6, one * 26 / 60) == 0
@@ -29,9 +27,9 @@ test "a target that's midway between two levels has the one that doesn't pass it
 }
 
 test "a level behind the start or past the target gives way to that end" {
-  expect Levels(four).blend(100, 255, one / 8) == 100
-  expect Levels(four).blend(255, 100, one * 7 / 8) == 100
-  expect Levels(four).blend(100, 100, one / 2) == 100
+  expect Levels(four_levels).blend(100, 255, one / 8) == 100
+  expect Levels(four_levels).blend(255, 100, one * 7 / 8) == 100
+  expect Levels(four_levels).blend(100, 100, one / 2) == 100
 }
 
 test "the two ends are exact, whatever the levels" (listed: List<u8>, start: Color, target: Color) {

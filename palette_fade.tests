@@ -1,3 +1,5 @@
+import ./helpers { Answer, eight_levels, four_levels, gray, in_turn, lookup }
+
 const black = Color.rgb(0x000000)
 const white = Color.rgb(0xffffff)
 
@@ -86,15 +88,10 @@ test "a problem says what to change" {
 
 fn reds(plan: Plan) -> List<u8> { plan.frames.map(frame => frame.palette[0].red) }
 
-fn expect_grays(plan: Plan, levels: [u8]) {
-  expect reds(plan) == levels
-  expect plan.frames.map(frame => frame.palette[0].green) == levels
-  expect plan.frames.map(frame => frame.palette[0].blue) == levels
-}
-
-// A curve that returns these values in turn, in a fade that has that many frames in between.
-fn value_at(values: [Int], progress: Fraction) -> Int {
-  values[progress * (values.size + 1) / one - 1]
+fn expect_grays(plan: Plan, values: [u8]) {
+  expect reds(plan) == values
+  expect plan.frames.map(frame => frame.palette[0].green) == values
+  expect plan.frames.map(frame => frame.palette[0].blue) == values
 }
 
 test "a steady curve takes even steps" {
@@ -138,7 +135,7 @@ test "a curve that's past the end still starts at the start, and doesn't oversho
 
 test "the fade holds still until a curve that turned back passes its peak" {
   plan =
-    black_to_white(5).plan(progress => value_at([one / 2, one / 4, -one, one * 3 / 4], progress))
+    black_to_white(5).plan(progress => in_turn(progress, [one / 2, one / 4, -one, one * 3 / 4]))
   expect reds(plan) == [0, 128, 128, 128, 191, 255]
   expect plan.frames.map(frame => frame.requested) == [0, 32768, 16384, -65536, 49152, 65536]
   expect plan.frames.map(frame => frame.fraction) == [0, 32768, 32768, 32768, 49152, 65536]
@@ -172,13 +169,13 @@ test "a fade that's refused doesn't ask the curve" {
 
 // A plain version of one channel's fade, in floats, which are exact at these sizes. It rounds first
 // and then keeps the best value so far, where the real code keeps the best fraction.
-fn model_channel(start: u8, target: u8, values: [Int]) -> List<u8> {
+fn model_channel(start: u8, target: u8, answers: [Int]) -> List<u8> {
   distance = (F64(target) - F64(start)).abs()
   var steps: List<u8> = [start], furthest = 0.0
-  for value in values {
-    furthest = max(furthest, min((distance * F64(value) / 65536.0).round(), distance))
-    level = if target > start { F64(start) + furthest } else { F64(start) - furthest }
-    steps.push(u8(level.to_int() else panic("a level is a small number")))
+  for answer in answers {
+    furthest = max(furthest, min((distance * F64(answer) / 65536.0).round(), distance))
+    value = if target > start { F64(start) + furthest } else { F64(start) - furthest }
+    steps.push(u8(value.to_int() else panic("a channel is a small number")))
   }
 
   steps + [target]
@@ -186,32 +183,22 @@ fn model_channel(start: u8, target: u8, values: [Int]) -> List<u8> {
 
 type Entry { start: Color, target: Color, takes_part: Bool }
 
-// An Int alone would seldom fall inside a curve's range.
-type CurveValue = tame(Fraction) | wild(Int)
-
-test "a plan agrees with a plain model, for any curve" (
-  entries: List<Entry>,
-  curve: List<CurveValue>,
-) {
-  values = curve.map(value => match value {
-    :tame(fraction) => Int(fraction)
-    :wild(number) => number
-  })
-
+test "a plan agrees with a plain model, for any curve" (entries: List<Entry>, curve: List<Answer>) {
+  answers = curve.map(Answer.value)
   fade = Fade {
     start: entries.map(entry => entry.start),
     target: entries.map(entry => entry.target),
-    frame_count: values.size + 1,
+    frame_count: answers.size + 1,
     entries: List.filled_by(entries.size, at => at).filter(at => entries[at].takes_part),
   }
 
-  plan = fade.plan(progress => value_at(values, progress))
+  plan = fade.plan(progress => in_turn(progress, answers))
   for at, entry in entries {
     end = if entry.takes_part { entry.target } else { entry.start }
     shown = plan.frames.map(frame => frame.palette[at])
-    expect shown.map(each => each.red) == model_channel(entry.start.red, end.red, values)
-    expect shown.map(each => each.green) == model_channel(entry.start.green, end.green, values)
-    expect shown.map(each => each.blue) == model_channel(entry.start.blue, end.blue, values)
+    expect shown.map(each => each.red) == model_channel(entry.start.red, end.red, answers)
+    expect shown.map(each => each.green) == model_channel(entry.start.green, end.green, answers)
+    expect shown.map(each => each.blue) == model_channel(entry.start.blue, end.blue, answers)
   }
 }
 
@@ -249,16 +236,8 @@ test "a picture's pixels can be the entries, with no more work on each frame" {
   expect fade.plan(progress => progress).frames == once_each.plan(progress => progress).frames
 }
 
-const four_levels: List<u8> = [0, 85, 170, 255]
-const eight_levels: List<u8> = [0, 52, 87, 116, 144, 172, 206, 255]
-
-fn gray_fade(start: Int, target: Int, frame_count: Int) -> Fade {
-  Fade {
-    start: [Color.rgb(start * 0x010101)],
-    target: [Color.rgb(target * 0x010101)],
-    frame_count,
-    entries: [0],
-  }
+fn gray_fade(start: u8, target: u8, frame_count: Int) -> Fade {
+  Fade { start: [gray(start)], target: [gray(target)], frame_count, entries: [0] }
 }
 
 test "one list of levels serves each channel of the entries that fade" {
@@ -319,13 +298,13 @@ test "only the frames that used 0 or 1.0 give up a level that's on the way" {
 
 test "a fade that's held at 0 stays at its start, though a level is on the way" {
   steps = [0, -5, 0, 32768, 65536]
-  plan = gray_fade(140, 255, 4).plan(progress => steps[progress * 4 / one], four_levels)
+  plan = gray_fade(140, 255, 4).plan(progress => lookup(progress, steps), four_levels)
   expect_grays(plan, [140, 140, 140, 170, 255])
 }
 
 test "a fade that's capped is at its target, though a level is on the way" {
   steps = [0, 32768, 70000, 65536, 65536]
-  plan = gray_fade(0, 100, 4).plan(progress => steps[progress * 4 / one], four_levels)
+  plan = gray_fade(0, 100, 4).plan(progress => lookup(progress, steps), four_levels)
   expect_grays(plan, [0, 85, 100, 100, 100])
 }
 
@@ -348,10 +327,10 @@ test "levels change neither what's asked of the curve nor what's used" {
 
 // A plain version of one channel's fade through levels, which ranks them all on each frame. The
 // middle one of the start, the best level and the target is the one that stays on the way.
-fn model_with_levels(start: u8, target: u8, values: [Int], levels: [u8]) -> List<u8> {
+fn model_with_levels(start: u8, target: u8, answers: [Int], levels: [u8]) -> List<u8> {
   var steps: List<u8> = [start], peak = 0
-  for value in values {
-    peak = max(peak, min(value, 65_536))
+  for answer in answers {
+    peak = max(peak, min(answer, 65_536))
     if peak == 0 or peak == 65_536 {
       steps.push(if peak == 0 { start } else { target })
       continue
@@ -368,31 +347,27 @@ fn model_with_levels(start: u8, target: u8, values: [Int], levels: [u8]) -> List
 test "a plan with levels agrees with a plain model, for any curve" (
   start: Color,
   target: Color,
-  curve: List<CurveValue>,
+  curve: List<Answer>,
   first: u8,
   others: List<u8>,
 ) {
-  values = curve.map(value => match value {
-    :tame(fraction) => Int(fraction)
-    :wild(number) => number
-  })
-
+  answers = curve.map(Answer.value)
   levels = others + [first]
   fade = Fade {
     start: [start, start],
     target: [target, target],
-    frame_count: values.size + 1,
+    frame_count: answers.size + 1,
     entries: [0],
   }
 
-  frames = fade.plan(progress => value_at(values, progress), levels).frames
+  frames = fade.plan(progress => in_turn(progress, answers), levels).frames
   shown = frames.map(frame => frame.palette[0])
-  expect shown.map(each => each.red) == model_with_levels(start.red, target.red, values, levels)
+  expect shown.map(each => each.red) == model_with_levels(start.red, target.red, answers, levels)
   expect shown.map(each => each.green)
-    == model_with_levels(start.green, target.green, values, levels)
-  expect shown.map(each => each.blue) == model_with_levels(start.blue, target.blue, values, levels)
+    == model_with_levels(start.green, target.green, answers, levels)
+  expect shown.map(each => each.blue) == model_with_levels(start.blue, target.blue, answers, levels)
   expect frames.all(frame => frame.palette[1] == start)
-  expect fade.plan(progress => value_at(values, progress), levels.reversed() + levels).frames
+  expect fade.plan(progress => in_turn(progress, answers), levels.reversed() + levels).frames
     == frames
 }
 

@@ -1,5 +1,6 @@
 import ./curves
-import ./palette_fade { Color, Fade, Fraction }
+import ./helpers { Answer, eight_levels, four_levels, gray, in_turn, lookup, table_cue }
+import ./palette_fade { Color, Fade }
 import ./timelines { Cue, Timeline }
 
 // Its curve dips below zero, turns back and then overshoots.
@@ -12,7 +13,7 @@ fn unruly_plan() -> Plan {
   }
 
   answers = [-one / 4, one / 2, one / 4, one * 3 / 2]
-  fade.plan(progress => answers[progress * 4 / one])
+  fade.plan(progress => in_turn(progress, answers))
 }
 
 test "a listing has each fading entry once, and notes where the curve was corrected" {
@@ -49,7 +50,7 @@ test "a listing copes with no entries, and with a curve's wildest answers" {
 // one.
 fn plan_with(start: [Color], target: [Color], entries: [Int], answers: [Int]) -> Plan {
   fade = Fade { start, target, entries, frame_count: answers.size + 1 }
-  fade.plan(progress => answers[progress * fade.frame_count / one - 1])
+  fade.plan(progress => in_turn(progress, answers))
 }
 
 test "the smallest correction is noted, and shows in the numbers" {
@@ -188,11 +189,11 @@ fn expect_listed(plan: Plan, answers: [Int]) {
 
 // A plain version of the picture's scaling, in floats, where a half is exact.
 fn model_fill(color: Color, full: Int) -> Text {
-  levels = [color.red, color.green, color.blue].map(value => {
+  scaled = [color.red, color.green, color.blue].map(value => {
     u8((F64(value) * 255.0 / F64(full)).round().to_int_clamped(0, 255))
   })
 
-  hex_of(Color { red: levels[0], green: levels[1], blue: levels[2] })
+  hex_of(Color { red: scaled[0], green: scaled[1], blue: scaled[2] })
 }
 
 fn expect_drawn(picture: Str, plan: Plan, full: Int) {
@@ -209,9 +210,6 @@ fn expect_drawn(picture: Str, plan: Plan, full: Int) {
   }
 }
 
-// An Int alone would seldom fall inside a curve's range.
-type Answer = tame(Fraction) | wild(Int)
-
 test "both previews show what was planned" (
   colors: List<(Color, Color)>,
   picks: List<u8>,
@@ -219,11 +217,7 @@ test "both previews show what was planned" (
   full: FullBrightness,
 ) {
   entries: List<Int> = if colors.is_empty() { [] } else { picks.map(pick => pick % colors.size) }
-  answers = curve.map(answer => match answer {
-    :tame(fraction) => Int(fraction)
-    :wild(number) => number
-  })
-
+  answers = curve.map(Answer.value)
   plan = plan_with(colors.map(pair => pair.0), colors.map(pair => pair.1), entries, answers)
   expect_listed(plan, answers)
   expect_drawn(svg(plan), plan, 255)
@@ -250,7 +244,7 @@ test "neither preview leaves out any of a full palette, or of a long fade" {
 test "the previews show a bad curve's own numbers, and the colors with their levels" {
   fade = Fade { start: [gray(0)], target: [gray(206)], frame_count: 4, entries: [0] }
   steps = [0, 32768, 16384, 70000, 65536]
-  plan = fade.plan(progress => steps[progress * 4 / one], [0, 52, 87, 116, 144, 172, 206, 255])
+  plan = fade.plan(progress => lookup(progress, steps), eight_levels)
   expect listing(plan).lines() == [
     "frame    curve     used  note    [0]",
     "    0        -  0.00000          #000000",
@@ -263,9 +257,8 @@ test "the previews show a bad curve's own numbers, and the colors with their lev
 }
 
 test "a listing has the start where it used 0, and the target where it used 1.0, levels or not" {
-  levels: List<u8> = [0, 85, 170, 255]
   waiting = Fade { start: [gray(140)], target: [gray(255)], frame_count: 4, entries: [0] }
-  held = waiting.plan(progress => lookup(progress, [0, -5, 0, 32768, 65536]), levels)
+  held = waiting.plan(progress => lookup(progress, [0, -5, 0, 32768, 65536]), four_levels)
   expect listing(held).lines() == [
     "frame     curve     used  note  [0]",
     "    0         -  0.00000        #8c8c8c",
@@ -276,7 +269,7 @@ test "a listing has the start where it used 0, and the target where it used 1.0,
   ]
 
   early = Fade { ..waiting, start: [gray(0)], target: [gray(100)] }
-  capped = early.plan(progress => lookup(progress, [0, 32768, 70000, 65536, 65536]), levels)
+  capped = early.plan(progress => lookup(progress, [0, 32768, 70000, 65536, 65536]), four_levels)
   expect listing(capped).lines() == [
     "frame    curve     used  note    [0]",
     "    0        -  0.00000          #000000",
@@ -286,8 +279,6 @@ test "a listing has the start where it used 0, and the target where it used 1.0,
     "    4        -  1.00000          #646464",
   ]
 }
-
-fn gray(level: u8) -> Color { Color { red: level, green: level, blue: level } }
 
 // Two cues run at once, and entry 2 is in neither.
 fn two_at_once() -> TimelinePlan {
@@ -314,7 +305,7 @@ test "a timeline's picture has every entry on every frame, even one that no cue 
     [0, 160, 7],
   ]
   expect fills(timeline_svg(two_at_once()))
-    == rows.flat_map(row => row.map(level => hex_of(gray(level))))
+    == rows.flat_map(row => row.map(value => hex_of(gray(value))))
 }
 
 test "a timeline of one cue is drawn just as that single fade is" (
@@ -350,13 +341,6 @@ test "a timeline's listing has each entry that a cue lists, and no other" {
   ]
 }
 
-fn lookup(progress: Fraction, steps: [Int]) -> Int { steps[progress * (steps.size - 1) / one] }
-
-// A cue with a step of its table for each frame.
-fn table_cue(begin: Int, entries: [Int], target: [Color], steps: [Int]) -> Cue {
-  Cue { begin, frame_count: steps.size - 1, target, entries, curve: lookup(_, steps) }
-}
-
 test "a timeline's listing notes each cue that's held or capped" {
   cues = [
     table_cue(0, [0], [gray(100); 2], [0, 32768, 16384, 70000, 65536]),
@@ -380,7 +364,7 @@ test "a timeline's listing notes each cue that's held or capped" {
 test "a timeline's previews show the colors with their levels, and the same notes" {
   cues = [table_cue(0, [0], [gray(206)], [0, 32768, 16384, 70000, 65536])]
   timeline = Timeline { start: [gray(0)], frame_count: 4, cues }
-  plan = timeline.plan([0, 52, 87, 116, 144, 172, 206, 255])
+  plan = timeline.plan(eight_levels)
   expect timeline_listing(plan).lines() == [
     "frame  note      [0]",
     "    0            #000000",
@@ -398,7 +382,7 @@ test "a cue that's held at 0 is at its start, and one that's capped is at its ta
     table_cue(4, [0], [gray(150)], [0, 32768, 70000, 65536, 65536]),
   ]
 
-  plan = Timeline { start: [gray(140)], frame_count: 8, cues }.plan([0, 85, 170, 255])
+  plan = Timeline { start: [gray(140)], frame_count: 8, cues }.plan(four_levels)
   expect timeline_listing(plan).lines() == [
     "frame  note      [0]",
     "    0            #8c8c8c",
@@ -431,11 +415,7 @@ test "a timeline's listing has the notes of its cues' single fades, in order of 
   target = List.filled_by(drafts.size, at => gray(u8(255 - at % 256)))
   var cues = List<Cue>(), notes = List.filled(9, List<Text>())
   for number, draft in drafts {
-    steps = draft.answers.map(answer => match answer {
-      :tame(fraction) => Int(fraction)
-      :wild(wild) => wild
-    })
-
+    steps = draft.answers.map(Answer.value)
     entries: List<Int> = if draft.has_entry { [drafts.size - 1 - number] } else { [] }
     cues.push(table_cue(draft.begin, entries, target, steps))
     for step, frame in plan_with([], [], [], steps[1..4]).frames {

@@ -1,9 +1,6 @@
 import ./curves
+import ./helpers { Answer, four_levels, grays, lookup, table_cue }
 import ./palette_fade { Fade }
-
-fn grays(levels: [u8]) -> List<Color> {
-  levels.map(level => Color { red: level, green: level, blue: level })
-}
 
 fn never_asked(_progress: Fraction) -> Int { panic("the curve was asked") }
 
@@ -147,8 +144,6 @@ test "a problem says what to change" {
   expect "{TimelineProblem.bad_cue(0, :no_such_entry(7))}" == "cue 0: the palettes have no entry 7"
 }
 
-fn lookup(progress: Fraction, steps: [Int]) -> Int { steps[progress * (steps.size - 1) / one] }
-
 fn linear_cue(begin: Int, frame_count: Int, entries: [Int], target: [Color]) -> Cue {
   Cue { begin, frame_count, target, entries, curve: curves.linear }
 }
@@ -182,17 +177,11 @@ test "two cues run at once on different entries" {
   expect colors_of(plan, 2) == grays([7, 7, 7, 7, 7, 7, 7])
 }
 
-// A cue with a step of its table for each frame, which takes one of two entries to a gray.
-fn table_cue(begin: Int, entry: Int, level: u8, steps: [Int]) -> Cue {
-  cue = linear_cue(begin, steps.size - 1, [entry], grays([level, level]))
-  Cue { ..cue, curve: lookup(_, steps) }
-}
-
 test "each cue's curve is held and capped by itself" {
   cues = [
-    table_cue(0, 0, 100, [0, 32768, 16384, 70000, 65536]),
-    table_cue(1, 1, 200, [0, -5, -5, 49152, 65536]),
-    table_cue(4, 0, 0, [0, 16384, 65536]),
+    table_cue(0, [0], grays([100, 100]), [0, 32768, 16384, 70000, 65536]),
+    table_cue(1, [1], grays([200, 200]), [0, -5, -5, 49152, 65536]),
+    table_cue(4, [0], grays([0, 0]), [0, 16384, 65536]),
   ]
 
   plan = Timeline { start: grays([0, 0]), frame_count: 6, cues }.plan()
@@ -224,8 +213,6 @@ test "a cue over one frame is a cut, and doesn't ask its curve" {
   expect plan.palettes[9] == grays([0, 0, 0, 0]) and plan.palettes[10] == grays([0, 0, 9, 0])
 }
 
-const four_levels: List<u8> = [0, 85, 170, 255]
-
 test "a timeline's levels go for all of its cues" {
   start = [Color.rgb(0x0055aa)]
   up = linear_cue(0, 2, [0], grays([255]))
@@ -255,16 +242,10 @@ test "no list of levels, an empty one and a full one give the same colors" {
   expect colors_of(plan, 0) == grays([100, 75, 50, 25, 0])
 }
 
-// An Int alone would seldom fall inside a curve's range.
-type Answer = tame(Fraction) | wild(Int)
 type Draft { span: Span, target: [Color; 4], answers: [Answer; 5] }
 
 fn Draft.cue(self) -> Cue {
-  steps = @answers.map(answer => match answer {
-    :tame(fraction) => Int(fraction)
-    :wild(number) => number
-  })
-
+  steps = @answers.map(Answer.value)
   Cue { ..@span.cue(), target: @target, curve: lookup(_, steps) }
 }
 

@@ -1,8 +1,6 @@
 // Plans the largest fades that the limits allow, and checks every value in them.
-import palette_fade { Color, Fade, Fraction, one }
-
-// Climbs past both ends of its range, and keeps falling back on the way.
-fn sawtooth(progress: Fraction) -> Int { progress * 3 / 2 - one / 4 - progress % 1000 * 5 }
+import palette_fade { Color, Fade }
+import ./support/samples { eight_levels, sawtooth }
 
 fn is_between(value: u8, a: u8, b: u8) -> Bool { min(a, b) <= value <= max(a, b) }
 
@@ -11,7 +9,7 @@ fn main() {
   check_fade(99, 1_000_000, [])  // The most frames.
 
   // Most of the starts and the targets aren't among these levels.
-  check_fade(256, 390_624, [0, 52, 87, 116, 144, 172, 206, 255])
+  check_fade(256, 390_624, eight_levels)
 }
 
 fn check_fade(palette_size: Size, frame_count: Int, levels: [u8]) {

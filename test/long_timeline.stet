@@ -1,12 +1,8 @@
 // Plans a ten-minute show against the clock, and then the largest timelines that the limits allow.
 // It checks every value in them.
-import palette_fade { Color, Fade, Fraction, one }
+import palette_fade { Color, Fade }
 import palette_fade/timelines { Cue, Timeline, TimelinePlan }
-
-// Climbs past both ends of its range, and keeps falling back on the way.
-fn sawtooth(progress: Fraction) -> Int { progress * 3 / 2 - one / 4 - progress % 1000 * 5 }
-
-const eight_levels: List<u8> = [0, 52, 87, 116, 144, 172, 206, 255]
+import ./support/samples { eight_levels, sawtooth }
 
 fn main() {
   // The show, with cues that move every entry, and with 250 at once that move one each.
