@@ -20,21 +20,10 @@ test "a tie goes toward the target" {
   expect levels.blend(13, 10, one / 2) == 10 and levels.blend(13, 10, one / 2 - 1) == 13
 }
 
-test "a target that's midway between two levels has the one that doesn't pass it, until 1.0" {
-  levels = Levels([0, 100])
-  expect levels.channel_at(0, 50, one - 1) == 0 and levels.channel_at(0, 50, one) == 50
-  expect levels.channel_at(100, 50, one - 1) == 100 and levels.channel_at(100, 50, one) == 50
-}
-
 test "a level behind the start or past the target gives way to that end" {
   expect Levels(four_levels).blend(100, 255, one / 8) == 100
   expect Levels(four_levels).blend(255, 100, one * 7 / 8) == 100
   expect Levels(four_levels).blend(100, 100, one / 2) == 100
-}
-
-test "the two ends are exact, whatever the levels" (listed: List<u8>, start: Color, target: Color) {
-  expect Levels(listed).color_at(start, target, 0) == start
-  expect Levels(listed).color_at(start, target, one) == target
 }
 
 test "no levels, and all 256, both give the nearest whole value" (
@@ -44,6 +33,17 @@ test "no levels, and all 256, both give the nearest whole value" (
 ) {
   listed = each(List<u8>(), List.filled_by(256, value => u8(value)))
   expect Levels(listed).color_at(start, target, fraction) == start.toward(target, fraction)
+}
+
+test "the two ends are exact, whatever the levels" (listed: List<u8>, start: Color, target: Color) {
+  expect Levels(listed).color_at(start, target, 0) == start
+  expect Levels(listed).color_at(start, target, one) == target
+}
+
+test "a target that's midway between two levels has the one that doesn't pass it, until 1.0" {
+  levels = Levels([0, 100])
+  expect levels.channel_at(0, 50, one - 1) == 0 and levels.channel_at(0, 50, one) == 50
+  expect levels.channel_at(100, 50, one - 1) == 100 and levels.channel_at(100, 50, one) == 50
 }
 
 // A plain version, which tries every level. It's in floats, which are exact at these sizes.

@@ -9,9 +9,202 @@ fn silent_cue(begin: Int, frame_count: Int, entries: [Int]) -> Cue {
   Cue { begin, frame_count, target: grays([9, 9, 9, 9]), entries, curve: never_asked }
 }
 
+fn linear_cue(begin: Int, frame_count: Int, entries: [Int], target: [Color]) -> Cue {
+  Cue { begin, frame_count, target, entries, curve: curves.linear }
+}
+
 fn ten_frames(cues: [Cue]) -> Timeline {
   Timeline { start: grays([0, 0, 0, 0]), frame_count: 10, cues }
 }
+
+fn colors_of(plan: TimelinePlan, entry: Int) -> List<Color> {
+  plan.palettes.map(palette => palette[entry])
+}
+
+type Entry = Int where 0 <= it < 4
+type Begin = Int where 0 <= it < 10
+type Length = Int where 1 <= it <= 4
+type Span { begin: Begin, length: Length, entries: List<Entry> }
+
+fn Span.cue(self) -> Cue {
+  silent_cue(@begin, min(@length, 10 - @begin), @entries.map(entry => Int(entry)))
+}
+
+// A plain version, which looks for a frame on which two cues would both move an entry.
+fn model_clash(cues: [Cue]) -> TimelineProblem? {
+  for later, cue in cues {
+    for earlier, other in cues[..later] {
+      for entry in 0..4 {
+        for frame in 1..=10 {
+          if moves(cue, entry, frame) and moves(other, entry, frame) {
+            return :clash(later, earlier, entry)
+          }
+        }
+      }
+    }
+  }
+
+  none
+}
+
+fn moves(cue: Cue, entry: Int, frame: Int) -> Bool {
+  cue.entries.has(entry) and cue.begin < frame <= cue.begin + cue.frame_count
+}
+
+// ## Cues in turn, and at once
+
+test "a flash goes to white and back" {
+  start = [0x204060, 0x808080].map(Color.rgb)
+  up = linear_cue(0, 2, [0], grays([255, 255]))
+  down = Cue { ..linear_cue(2, 4, [0], start), curve: curves.ease_out }
+  plan = Timeline { start, frame_count: 6, cues: [up, down] }.plan()
+  expect colors_of(plan, 0)
+    == [0x204060, 0x90a0b0, 0xffffff, 0x9dabb9, 0x587088, 0x2e4c6a, 0x204060].map(Color.rgb)
+  expect colors_of(plan, 1) == List.filled(7, Color.rgb(0x808080))
+}
+
+test "a scene change waits between its cues, which are listed out of order" {
+  cues = [linear_cue(5, 3, [0], grays([90])), linear_cue(1, 2, [0], grays([0]))]
+  plan = Timeline { start: grays([200]), frame_count: 9, cues }.plan()
+  expect colors_of(plan, 0) == grays([200, 200, 100, 0, 0, 0, 30, 60, 90, 90])
+}
+
+test "two cues run at once on different entries" {
+  first = linear_cue(0, 4, [0], grays([0, 0, 0]))
+  second = Cue { ..linear_cue(2, 4, [1, 1], grays([160, 160, 160])), curve: curves.ease_in }
+  plan = Timeline { start: grays([100, 0, 7]), frame_count: 6, cues: [first, second] }.plan()
+  expect colors_of(plan, 0) == grays([100, 75, 50, 25, 0, 0, 0])
+  expect colors_of(plan, 1) == grays([0, 0, 0, 10, 40, 90, 160])
+  expect colors_of(plan, 2) == grays([7, 7, 7, 7, 7, 7, 7])
+}
+
+test "three cues that meet are planned" {
+  plan = ten_frames([
+    linear_cue(0, 4, [0], grays([40, 40, 40, 40])),
+    linear_cue(6, 4, [3, 2, 1], grays([0, 0, 0, 0])),
+    linear_cue(4, 2, [0, 1, 2, 3], grays([80, 80, 80, 80])),
+  ]).plan()
+
+  expect colors_of(plan, 0) == grays([0, 10, 20, 30, 40, 60, 80, 80, 80, 80, 80])
+  expect colors_of(plan, 3) == grays([0, 0, 0, 0, 0, 40, 80, 60, 40, 20, 0])
+}
+
+// ## Which entries move
+
+test "nothing moves without cues, or in a cue with no entries, whose curve isn't asked" {
+  start = grays([1, 2, 3, 4])
+  expect Timeline { start, frame_count: 3, cues: [] }.plan().palettes == List.filled(4, start)
+  expect Timeline { start, frame_count: 3, cues: [silent_cue(0, 3, [])] }.plan().palettes
+    == List.filled(4, start)
+  expect Timeline { start: [], frame_count: 3, cues: [] }.plan().palettes.size == 4
+}
+
+// If each repeat or each empty cue is looked at on each frame, this runs past the limit on a test's
+// steps.
+test "repeated entries, and cues with no entries, add no work to each frame" {
+  cue = linear_cue(0, 50_000, [0, 1, 2], grays([255, 128, 64, 32]))
+  pixels = List.filled_by(640 * 480, pixel => pixel % 3)
+  cues = List.filled(50_000, silent_cue(0, 50_000, [])) + [Cue { ..cue, entries: pixels }]
+  timeline = Timeline { ..ten_frames([cue]), frame_count: 50_000 }
+  expect Timeline { ..timeline, cues }.plan().palettes == timeline.plan().palettes
+}
+
+// ## A cue's curve
+
+test "each cue's curve is held and capped by itself" {
+  cues = [
+    table_cue(0, [0], grays([100, 100]), [0, 32768, 16384, 70000, 65536]),
+    table_cue(1, [1], grays([200, 200]), [0, -5, -5, 49152, 65536]),
+    table_cue(4, [0], grays([0, 0]), [0, 16384, 65536]),
+  ]
+
+  plan = Timeline { start: grays([0, 0]), frame_count: 6, cues }.plan()
+  expect colors_of(plan, 0) == grays([0, 50, 50, 100, 100, 75, 0])
+  expect colors_of(plan, 1) == grays([0, 0, 0, 0, 150, 200, 200])
+}
+
+test "a cue over one frame is a cut, and doesn't ask its curve" {
+  plan = ten_frames([silent_cue(9, 1, [2])]).plan()
+  expect plan.palettes[9] == grays([0, 0, 0, 0]) and plan.palettes[10] == grays([0, 0, 9, 0])
+}
+
+// ## Levels
+
+test "a timeline's levels go for all of its cues" {
+  start = [Color.rgb(0x0055aa)]
+  up = linear_cue(0, 2, [0], grays([255]))
+  down = Cue { ..linear_cue(2, 4, [0], start), curve: curves.ease_out }
+  plan = Timeline { start, frame_count: 7, cues: [up, down] }.plan(four_levels)
+  expect colors_of(plan, 0)
+    == [0x0055aa, 0xaaaaff, 0xffffff, 0xaaaaff, 0x5555aa, 0x0055aa, 0x0055aa, 0x0055aa].map(
+      Color.rgb
+    )
+}
+
+test "a cue lands on a target that isn't a level, and the next one starts from there" {
+  cues = [linear_cue(1, 3, [0], grays([180, 0])), linear_cue(5, 3, [0], grays([30, 0]))]
+  plan = Timeline { start: grays([7, 7]), frame_count: 9, cues }.plan(four_levels)
+  expect colors_of(plan, 0) == grays([7, 7, 85, 85, 180, 180, 170, 85, 30, 30])
+  expect colors_of(plan, 1) == List.filled(10, Color.rgb(0x070707))
+}
+
+test "no list of levels, an empty one and a full one give the same colors" {
+  timeline = Timeline {
+    start: grays([100]),
+    frame_count: 4,
+    cues: [linear_cue(0, 4, [0], grays([0]))],
+  }
+
+  plan = each(timeline.plan(), timeline.plan([]), timeline.plan(List.filled_by(256, at => u8(at))))
+  expect colors_of(plan, 0) == grays([100, 75, 50, 25, 0])
+}
+
+// ## A plain model
+
+type Draft { span: Span, target: [Color; 4], answers: [Answer; 5] }
+
+fn Draft.cue(self) -> Cue {
+  steps = @answers.map(Answer.value)
+  Cue { ..@span.cue(), target: @target, curve: lookup(_, steps) }
+}
+
+// Does what an author would do by hand: plans each cue as a single fade, and copies it in.
+fn merged_by_hand(timeline: Timeline, levels: [u8]) -> List<List<Color>> {
+  var palettes = List.filled(timeline.frame_count + 1, timeline.start)
+  for cue in timeline.cues.sorted_by(cue => cue.begin) {
+    fade = Fade {
+      start: palettes[cue.begin],
+      target: cue.target,
+      frame_count: cue.frame_count,
+      entries: cue.entries,
+    }
+
+    frames = fade.plan(progress => cue.curve(progress), levels).frames
+    for frame in cue.begin..=timeline.frame_count {
+      shown = frames[min(frame - cue.begin, cue.frame_count)].palette
+      for entry in cue.entries { palettes[frame][entry] = shown[entry] }
+    }
+  }
+
+  palettes
+}
+
+test "a plan agrees with single fades that are merged by hand" (
+  start: [Color; 4],
+  drafts: List<Draft>,
+  levels: List<u8>,
+) {
+  var timeline = Timeline { start, frame_count: 10, cues: [] }
+  for draft in drafts {
+    if model_clash(timeline.cues + [draft.cue()]) is none { timeline.cues.push(draft.cue()) }
+  }
+
+  expect timeline.plan().palettes == merged_by_hand(timeline, [])
+  expect timeline.plan(levels).palettes == merged_by_hand(timeline, levels)
+  expect timeline.plan(levels.reversed() + levels).palettes == timeline.plan(levels).palettes
+}
+
+// ## Refusals
 
 // Returns why the check refuses a timeline, and expects planning to give the same reason.
 fn refusal(timeline: Timeline) -> TimelineProblem? {
@@ -92,36 +285,6 @@ test "a cue doesn't clash with itself, or with one that has no entries" {
   ten_frames([silent_cue(0, 5, [1, 1]), silent_cue(0, 5, []), silent_cue(0, 5, [])]).check()
 }
 
-type Entry = Int where 0 <= it < 4
-type Begin = Int where 0 <= it < 10
-type Length = Int where 1 <= it <= 4
-type Span { begin: Begin, length: Length, entries: List<Entry> }
-
-fn Span.cue(self) -> Cue {
-  silent_cue(@begin, min(@length, 10 - @begin), @entries.map(entry => Int(entry)))
-}
-
-// A plain version, which looks for a frame on which two cues would both move an entry.
-fn model_clash(cues: [Cue]) -> TimelineProblem? {
-  for later, cue in cues {
-    for earlier, other in cues[..later] {
-      for entry in 0..4 {
-        for frame in 1..=10 {
-          if moves(cue, entry, frame) and moves(other, entry, frame) {
-            return :clash(later, earlier, entry)
-          }
-        }
-      }
-    }
-  }
-
-  none
-}
-
-fn moves(cue: Cue, entry: Int, frame: Int) -> Bool {
-  cue.entries.has(entry) and cue.begin < frame <= cue.begin + cue.frame_count
-}
-
 test "the check finds the same clash as a plain model" (spans: List<Span>) {
   cues = spans.map(span => span.cue())
   expect refusal(ten_frames(cues)) == model_clash(cues)
@@ -142,155 +305,4 @@ test "a problem says what to change" {
   expect "{TimelineProblem.bad_cue(1, :outside_timeline(6, 10, 9))}"
     == "cue 1: it runs from frame 6 to 10, past the timeline's final frame, 9"
   expect "{TimelineProblem.bad_cue(0, :no_such_entry(7))}" == "cue 0: the palettes have no entry 7"
-}
-
-fn linear_cue(begin: Int, frame_count: Int, entries: [Int], target: [Color]) -> Cue {
-  Cue { begin, frame_count, target, entries, curve: curves.linear }
-}
-
-fn colors_of(plan: TimelinePlan, entry: Int) -> List<Color> {
-  plan.palettes.map(palette => palette[entry])
-}
-
-test "a flash goes to white and back" {
-  start = [0x204060, 0x808080].map(Color.rgb)
-  up = linear_cue(0, 2, [0], grays([255, 255]))
-  down = Cue { ..linear_cue(2, 4, [0], start), curve: curves.ease_out }
-  plan = Timeline { start, frame_count: 6, cues: [up, down] }.plan()
-  expect colors_of(plan, 0)
-    == [0x204060, 0x90a0b0, 0xffffff, 0x9dabb9, 0x587088, 0x2e4c6a, 0x204060].map(Color.rgb)
-  expect colors_of(plan, 1) == List.filled(7, Color.rgb(0x808080))
-}
-
-test "a scene change waits between its cues, which are listed out of order" {
-  cues = [linear_cue(5, 3, [0], grays([90])), linear_cue(1, 2, [0], grays([0]))]
-  plan = Timeline { start: grays([200]), frame_count: 9, cues }.plan()
-  expect colors_of(plan, 0) == grays([200, 200, 100, 0, 0, 0, 30, 60, 90, 90])
-}
-
-test "two cues run at once on different entries" {
-  first = linear_cue(0, 4, [0], grays([0, 0, 0]))
-  second = Cue { ..linear_cue(2, 4, [1, 1], grays([160, 160, 160])), curve: curves.ease_in }
-  plan = Timeline { start: grays([100, 0, 7]), frame_count: 6, cues: [first, second] }.plan()
-  expect colors_of(plan, 0) == grays([100, 75, 50, 25, 0, 0, 0])
-  expect colors_of(plan, 1) == grays([0, 0, 0, 10, 40, 90, 160])
-  expect colors_of(plan, 2) == grays([7, 7, 7, 7, 7, 7, 7])
-}
-
-test "each cue's curve is held and capped by itself" {
-  cues = [
-    table_cue(0, [0], grays([100, 100]), [0, 32768, 16384, 70000, 65536]),
-    table_cue(1, [1], grays([200, 200]), [0, -5, -5, 49152, 65536]),
-    table_cue(4, [0], grays([0, 0]), [0, 16384, 65536]),
-  ]
-
-  plan = Timeline { start: grays([0, 0]), frame_count: 6, cues }.plan()
-  expect colors_of(plan, 0) == grays([0, 50, 50, 100, 100, 75, 0])
-  expect colors_of(plan, 1) == grays([0, 0, 0, 0, 150, 200, 200])
-}
-
-test "three cues that meet are planned" {
-  plan = ten_frames([
-    linear_cue(0, 4, [0], grays([40, 40, 40, 40])),
-    linear_cue(6, 4, [3, 2, 1], grays([0, 0, 0, 0])),
-    linear_cue(4, 2, [0, 1, 2, 3], grays([80, 80, 80, 80])),
-  ]).plan()
-
-  expect colors_of(plan, 0) == grays([0, 10, 20, 30, 40, 60, 80, 80, 80, 80, 80])
-  expect colors_of(plan, 3) == grays([0, 0, 0, 0, 0, 40, 80, 60, 40, 20, 0])
-}
-
-test "nothing moves without cues, or in a cue with no entries, whose curve isn't asked" {
-  start = grays([1, 2, 3, 4])
-  expect Timeline { start, frame_count: 3, cues: [] }.plan().palettes == List.filled(4, start)
-  expect Timeline { start, frame_count: 3, cues: [silent_cue(0, 3, [])] }.plan().palettes
-    == List.filled(4, start)
-  expect Timeline { start: [], frame_count: 3, cues: [] }.plan().palettes.size == 4
-}
-
-test "a cue over one frame is a cut, and doesn't ask its curve" {
-  plan = ten_frames([silent_cue(9, 1, [2])]).plan()
-  expect plan.palettes[9] == grays([0, 0, 0, 0]) and plan.palettes[10] == grays([0, 0, 9, 0])
-}
-
-test "a timeline's levels go for all of its cues" {
-  start = [Color.rgb(0x0055aa)]
-  up = linear_cue(0, 2, [0], grays([255]))
-  down = Cue { ..linear_cue(2, 4, [0], start), curve: curves.ease_out }
-  plan = Timeline { start, frame_count: 7, cues: [up, down] }.plan(four_levels)
-  expect colors_of(plan, 0)
-    == [0x0055aa, 0xaaaaff, 0xffffff, 0xaaaaff, 0x5555aa, 0x0055aa, 0x0055aa, 0x0055aa].map(
-      Color.rgb
-    )
-}
-
-test "a cue lands on a target that isn't a level, and the next one starts from there" {
-  cues = [linear_cue(1, 3, [0], grays([180, 0])), linear_cue(5, 3, [0], grays([30, 0]))]
-  plan = Timeline { start: grays([7, 7]), frame_count: 9, cues }.plan(four_levels)
-  expect colors_of(plan, 0) == grays([7, 7, 85, 85, 180, 180, 170, 85, 30, 30])
-  expect colors_of(plan, 1) == List.filled(10, Color.rgb(0x070707))
-}
-
-test "no list of levels, an empty one and a full one give the same colors" {
-  timeline = Timeline {
-    start: grays([100]),
-    frame_count: 4,
-    cues: [linear_cue(0, 4, [0], grays([0]))],
-  }
-
-  plan = each(timeline.plan(), timeline.plan([]), timeline.plan(List.filled_by(256, at => u8(at))))
-  expect colors_of(plan, 0) == grays([100, 75, 50, 25, 0])
-}
-
-type Draft { span: Span, target: [Color; 4], answers: [Answer; 5] }
-
-fn Draft.cue(self) -> Cue {
-  steps = @answers.map(Answer.value)
-  Cue { ..@span.cue(), target: @target, curve: lookup(_, steps) }
-}
-
-// Does what an author would do by hand: plans each cue as a single fade, and copies it in.
-fn merged_by_hand(timeline: Timeline, levels: [u8]) -> List<List<Color>> {
-  var palettes = List.filled(timeline.frame_count + 1, timeline.start)
-  for cue in timeline.cues.sorted_by(cue => cue.begin) {
-    fade = Fade {
-      start: palettes[cue.begin],
-      target: cue.target,
-      frame_count: cue.frame_count,
-      entries: cue.entries,
-    }
-
-    frames = fade.plan(progress => cue.curve(progress), levels).frames
-    for frame in cue.begin..=timeline.frame_count {
-      shown = frames[min(frame - cue.begin, cue.frame_count)].palette
-      for entry in cue.entries { palettes[frame][entry] = shown[entry] }
-    }
-  }
-
-  palettes
-}
-
-test "a plan agrees with single fades that are merged by hand" (
-  start: [Color; 4],
-  drafts: List<Draft>,
-  levels: List<u8>,
-) {
-  var timeline = Timeline { start, frame_count: 10, cues: [] }
-  for draft in drafts {
-    if model_clash(timeline.cues + [draft.cue()]) is none { timeline.cues.push(draft.cue()) }
-  }
-
-  expect timeline.plan().palettes == merged_by_hand(timeline, [])
-  expect timeline.plan(levels).palettes == merged_by_hand(timeline, levels)
-  expect timeline.plan(levels.reversed() + levels).palettes == timeline.plan(levels).palettes
-}
-
-// If each repeat or each empty cue is looked at on each frame, this runs past the limit on a test's
-// steps.
-test "repeated entries, and cues with no entries, add no work to each frame" {
-  cue = linear_cue(0, 50_000, [0, 1, 2], grays([255, 128, 64, 32]))
-  pixels = List.filled_by(640 * 480, pixel => pixel % 3)
-  cues = List.filled(50_000, silent_cue(0, 50_000, [])) + [Cue { ..cue, entries: pixels }]
-  timeline = Timeline { ..ten_frames([cue]), frame_count: 50_000 }
-  expect Timeline { ..timeline, cues }.plan().palettes == timeline.plan().palettes
 }
