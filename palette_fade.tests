@@ -1,14 +1,10 @@
-import ./helpers { Answer, eight_levels, four_levels, gray, in_turn, lookup }
+import ./helpers { Answer, eight_levels, four_levels, gray_fade, grays, in_turn, lookup }
 
 const black = Color.rgb(0x000000)
 const white = Color.rgb(0xffffff)
 
 fn black_to_white(frame_count: Int) -> Fade {
   Fade { start: [black], target: [white], frame_count, entries: [0] }
-}
-
-fn gray_fade(start: u8, target: u8, frame_count: Int) -> Fade {
-  Fade { start: [gray(start)], target: [gray(target)], frame_count, entries: [0] }
 }
 
 fn reds(plan: Plan) -> List<u8> { plan.frames.map(frame => frame.palette[0].red) }
@@ -176,6 +172,12 @@ test "a start and a target that aren't levels are kept, and no level outside the
   expect_grays(gray_fade(100, 100, 2).plan(progress => progress, four_levels), [100, 100, 100])
 }
 
+test "a single level is taken only if it's on the way" {
+  expect_grays(gray_fade(0, 255, 4).plan(progress => progress, [128]), [0, 128, 128, 128, 255])
+  expect_grays(gray_fade(200, 255, 4).plan(progress => progress, [128]), [200, 200, 200, 200, 255])
+  expect_grays(gray_fade(0, 100, 4).plan(progress => progress, [128]), [0, 100, 100, 100, 100])
+}
+
 // ## Frames that used 0 or 1.0
 
 test "a fade that's held at 0 stays at its start, though a level is on the way" {
@@ -205,6 +207,11 @@ test "only the frames that used 0 or 1.0 give up a level that's on the way" {
 test "a fade that's just past 0, or just short of 1.0, takes the nearest level" {
   expect_grays(gray_fade(140, 255, 2).plan(_ => 1, four_levels), [140, 170, 255])
   expect_grays(gray_fade(0, 100, 2).plan(_ => 65_535, four_levels), [0, 85, 100])
+}
+
+test "a long fade keeps to its levels until its final frame" {
+  frames = gray_fade(0, 100, 100_000).plan(progress => progress, four_levels).frames
+  expect frames[99_998..].map(frame => frame.palette[0]) == grays([85, 85, 100])
 }
 
 // ## How the levels are listed
@@ -363,6 +370,12 @@ test "a plan of more than 100 million colors is refused, however few of them fad
   expect fade.check() fails :too_large(100_000_256, 100_000_000)
   expect fade.plan(_ => panic("the curve was called")) fails :too_large(100_000_256, 100_000_000)
   expect Fade { ..fade, entries: [] }.check() fails :too_large(100_000_256, 100_000_000)
+}
+
+test "a plan of exactly 100 million colors passes the check, and one with a frame more doesn't" {
+  first_entry_of(100, 999_999).check()
+  expect first_entry_of(100, 1_000_000).check() fails Problem(problem)
+    and "{problem}" == "the plan would hold 100000100 colors, but the limit is 100000000"
 }
 
 test "of several problems, the sizes are reported first, then the frame count, then an entry" {

@@ -1,5 +1,8 @@
 import ./curves
-import ./helpers { Answer, eight_levels, four_levels, gray, in_turn, lookup, table_cue }
+import ./helpers {
+  Answer, as_timeline, eight_levels, four_levels, gray, gray_fade, grays, in_turn, linear_cue,
+  lookup, table_cue,
+}
 import ./palette_fade { Color, Fade }
 import ./timelines { Cue, Timeline }
 
@@ -167,6 +170,15 @@ test "a timeline's listing notes each cue that's held or capped" {
     ]
 }
 
+test "a timeline's note has cue 2 before cue 10" {
+  var cues = List.filled_by(11, number => linear_cue(0, 2, [number], [gray(200); 11]))
+  cues[2].curve = lookup(_, [70_000])
+  cues[10].curve = lookup(_, [-1])
+  plan = Timeline { start: [gray(0); 11], frame_count: 2, cues }.plan()
+  expect timeline_listing(plan).lines()[2].starts_with("    1  2 capped, 10 held  #")
+  expect plan.palettes[1] == grays([100, 100, 200, 100, 100, 100, 100, 100, 100, 100, 0])
+}
+
 test "a timeline's listing has no note for a cue with no entries, and copes with no cues" {
   cues: List<Cue> = if each(true, false) { [table_cue(0, [], [gray(9)], [0, -1, one])] } else { [] }
   plan = Timeline { start: [gray(0)], frame_count: 2, cues }.plan()
@@ -256,6 +268,17 @@ test "a timeline of one cue is drawn just as that single fade is" (
   expect timeline_svg_scaled(plan, full) == svg_scaled(single, full)
 }
 
+test "an empty palette is drawn in two lines, for a single fade and for a timeline" {
+  single = Fade { start: [], target: [], frame_count: 2, entries: [] }.plan(curves.linear)
+  plan = Timeline { start: [], frame_count: 2, cues: [] }.plan()
+  expect svg(single).lines() == [
+    "<svg xmlns='http://www.w3.org/2000/svg' shape-rendering='crispEdges' width='0' height='48' viewBox='0 0 0 3'>",
+    "</svg>",
+  ]
+  expect timeline_svg(plan) == svg(single)
+  expect timeline_svg_scaled(plan, 0) fails BadFullBrightness { value: 0 }
+}
+
 test "a plain picture can be asked for by its function's name" {
   expect [unruly_plan()].map(svg) == [svg_scaled(unruly_plan(), 255)]
 }
@@ -295,7 +318,7 @@ expect "{BadFullBrightness { value: 256 }}"
 // ## Levels
 
 test "the previews show a bad curve's own numbers, and the colors with their levels" {
-  fade = Fade { start: [gray(0)], target: [gray(206)], frame_count: 4, entries: [0] }
+  fade = gray_fade(0, 206, 4)
   steps = [0, 32768, 16384, 70000, 65536]
   plan = fade.plan(progress => lookup(progress, steps), eight_levels)
   expect listing(plan).lines() == [
@@ -325,7 +348,7 @@ test "a timeline's previews show the colors with their levels, and the same note
 }
 
 test "a listing has the start where it used 0, and the target where it used 1.0, levels or not" {
-  waiting = Fade { start: [gray(140)], target: [gray(255)], frame_count: 4, entries: [0] }
+  waiting = gray_fade(140, 255, 4)
   held = waiting.plan(progress => lookup(progress, [0, -5, 0, 32768, 65536]), four_levels)
   expect listing(held).lines() == [
     "frame     curve     used  note  [0]",
@@ -336,7 +359,7 @@ test "a listing has the start where it used 0, and the target where it used 1.0,
     "    4         -  1.00000        #ffffff",
   ]
 
-  early = Fade { ..waiting, start: [gray(0)], target: [gray(100)] }
+  early = gray_fade(0, 100, 4)
   capped = early.plan(progress => lookup(progress, [0, 32768, 70000, 65536, 65536]), four_levels)
   expect listing(capped).lines() == [
     "frame    curve     used  note    [0]",
@@ -367,6 +390,15 @@ test "a cue that's held at 0 is at its start, and one that's capped is at its ta
     "    7            #969696",
     "    8            #969696",
   ]
+}
+
+test "levels up to 63 are drawn at their real brightness, for a single fade and for a timeline" {
+  levels: List<u8> = [0, 21, 42, 63]
+  fade = gray_fade(63, 0, 4)
+  single = fade.plan(curves.linear, levels)
+  expect single.frames.map(frame => frame.palette[0]) == grays([63, 42, 21, 21, 0])
+  expect fills(svg_scaled(single, 63)) == ["#ffffff", "#aaaaaa", "#555555", "#555555", "#000000"]
+  expect timeline_svg_scaled(as_timeline(fade).plan(levels), 63) == svg_scaled(single, 63)
 }
 
 // ## Reading the previews back

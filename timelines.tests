@@ -1,5 +1,7 @@
 import ./curves
-import ./helpers { Answer, four_levels, grays, lookup, table_cue }
+import ./helpers {
+  Answer, as_timeline, four_levels, gray_fade, grays, linear_cue, lookup, table_cue,
+}
 import ./palette_fade { Fade }
 
 fn never_asked(_progress: Fraction) -> Int { panic("the curve was asked") }
@@ -7,10 +9,6 @@ fn never_asked(_progress: Fraction) -> Int { panic("the curve was asked") }
 // A cue for a palette of four, whose curve mustn't be asked.
 fn silent_cue(begin: Int, frame_count: Int, entries: [Int]) -> Cue {
   Cue { begin, frame_count, target: grays([9, 9, 9, 9]), entries, curve: never_asked }
-}
-
-fn linear_cue(begin: Int, frame_count: Int, entries: [Int], target: [Color]) -> Cue {
-  Cue { begin, frame_count, target, entries, curve: curves.linear }
 }
 
 fn ten_frames(cues: [Cue]) -> Timeline {
@@ -123,6 +121,13 @@ test "each cue's curve is held and capped by itself" {
   expect colors_of(plan, 1) == grays([0, 0, 0, 0, 150, 200, 200])
 }
 
+test "the plain lookup in a cue's table takes each of its steps in turn" {
+  cue = table_cue(2, [0], grays([60]), [0, 10923, 21845, 32768, 43691, 54613, 65536])
+  plan = Timeline { start: grays([0]), frame_count: 8, cues: [cue] }.plan()
+  expect colors_of(plan, 0) == grays([0, 0, 0, 10, 20, 30, 40, 50, 60])
+  expect plan.runs[0].corrections.all(correction => correction == :obeyed)
+}
+
 test "a cue over one frame is a cut, and doesn't ask its curve" {
   plan = ten_frames([silent_cue(9, 1, [2])]).plan()
   expect plan.palettes[9] == grays([0, 0, 0, 0]) and plan.palettes[10] == grays([0, 0, 9, 0])
@@ -146,6 +151,11 @@ test "a cue lands on a target that isn't a level, and the next one starts from t
   plan = Timeline { start: grays([7, 7]), frame_count: 9, cues }.plan(four_levels)
   expect colors_of(plan, 0) == grays([7, 7, 85, 85, 180, 180, 170, 85, 30, 30])
   expect colors_of(plan, 1) == List.filled(10, Color.rgb(0x070707))
+}
+
+test "a long cue keeps to its levels until its last frame" {
+  plan = as_timeline(gray_fade(0, 100, 100_000)).plan(four_levels)
+  expect colors_of(plan, 0)[99_998..] == grays([85, 85, 100])
 }
 
 test "no list of levels, an empty one and a full one give the same colors" {
