@@ -7,7 +7,7 @@ Add it to your project, where DIR is this folder:
 
 Then plan a fade:
 
-```stet
+```stet example=fade
 import retro/palette_fade { Color, Fade }
 import retro/palette_fade/curves
 import retro/palette_fade/preview
@@ -53,7 +53,7 @@ The whole plan is kept in memory, at three bytes for each of the palette's color
 ## Curves
 A curve takes the progress through the fade, from 0 to `one` (65,536), and returns how far the colors should have moved, on the same scale. `curves` has `linear`, `ease_in`, `ease_out` and `ease_in_out`. Any function or closure that changes nothing will do, such as a lookup in your own table:
 
-```stet
+```stet example=table
 steps = [0, 2_000, 9_000, 30_000, 52_000, 62_000, 65_536]  // For frames 0 to 6.
 plan = fade.plan(progress => steps[progress * 6 / palette_fade.one])
 ```
@@ -65,7 +65,7 @@ A curve may return any Int. While it's below 0 or below its earlier peak, the fa
 ## Timelines
 A timeline has a start palette, a frame count and a list of cues. Each cue is a fade, which starts from the colors that its entries have on its beginning frame. Here's a flash, to white and back:
 
-```stet
+```stet example=flash
 import retro/palette_fade { Color }
 import retro/palette_fade/curves
 import retro/palette_fade/preview
@@ -106,7 +106,7 @@ A cue runs from frame `begin` to frame `begin + frame_count`, and an entry keeps
 
 A cue keeps its curve, so that has to be a named function which uses no ports, and can't be a closure. To give it a table of your own, write `_` for the progress:
 
-```stet
+```stet example=flicker
 fn lookup(progress: Fraction, steps: [Int]) -> Int { steps[progress * (steps.size - 1) / one] }
 
 fn flicker(target: [Color]) -> Cue {
@@ -136,7 +136,7 @@ A ten-minute show, with 36,000 frames, 256 entries and 2,000 cues, is planned in
 ## Levels
 Old machines show only a few levels in each channel. Give those to `plan`, after the curve:
 
-```stet
+```stet example=levels
 import retro/palette_fade { Color, Fade }
 import retro/palette_fade/curves
 import retro/palette_fade/preview

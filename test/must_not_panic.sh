@@ -6,7 +6,7 @@ set -eu
 . test/support/project.sh
 add_package
 
-printf 'must not panic\n\n%s\n' "$(example 3)" > src/main.stet
+{ printf 'must not panic\n\n'; example flash; } > src/main.stet
 release "the README's flash"
 
 cat > src/main.stet <<'END'

@@ -1,11 +1,32 @@
 #!/bin/sh
-# Releases programs from before there were levels, whose own proofs rely on a plan that they're
-# handed. Each was released with the package as it was then, so don't change them.
+# Programs from before there were levels, which still have to work. Each did with the package as it
+# was then, so don't change them.
 set -eu
 
 . test/support/project.sh
 add_package
 
+# A program may name every field, compare plans and pass `plan` by its name.
+cat > src/main.stet <<'END'
+import retro/palette_fade { Fade, Plan }
+import retro/palette_fade/curves
+import retro/palette_fade/timelines { Timeline }
+
+fn main() {
+  asked = Fade { start: [], target: [], frame_count: 6, entries: [] }
+  plan = asked.plan(curves.linear)
+  Plan { fade, frames } = plan
+  Fade { start, target: _, frame_count, entries: _ } = fade
+  timeline = Timeline { start, frame_count, cues: [] }
+  Timeline { start: _, frame_count: _, cues: _ } = timeline
+  palettes = [timeline].map(Timeline.plan)[0].palettes
+  Console.print("{frames.size} {palettes.size} {plan == asked.plan(curves.linear)}")
+}
+END
+run "a program that names every field"
+expect_printed "7 7 true"
+
+# The rest are released, since their own proofs rely on a plan that they're handed.
 cat > src/main.stet <<'END'
 import retro/palette_fade { Color, Fade, Plan, one }
 import retro/palette_fade/curves

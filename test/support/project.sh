@@ -16,10 +16,17 @@ add_package() {
   stet add "$package" retro/palette_fade > added.txt 2>&1 || fail "adding it failed" added.txt
 }
 
-# Prints the README's nth block of Stet code.
+# Prints the block of README.md that opens with "```stet example=NAME". It's given the name.
 example() {
-  awk -v n="$1" '/^```stet/ { inside = ++seen == n; next } /^```/ { inside = 0 } inside' \
-    "$package/README.md"
+  awk -v opening='```stet example='"$1" \
+    '/^```/ { inside = $0 == opening; found += inside; next } inside; END { exit found != 1 }' \
+    "$package/README.md" ||
+    { echo "README.md should have one example named $1" >&2; exit 1; }
+}
+
+# Runs src/main.stet into printed.txt. It's given a name for the program.
+run() {
+  stet run > printed.txt 2> errors.txt || fail "$1 doesn't run" errors.txt
 }
 
 # Releases src/main.stet, and runs it into printed.txt. It's given a name for the program.
@@ -30,4 +37,15 @@ release() {
 
 expect_printed() {
   [ "$(cat printed.txt)" = "$1" ] || fail "a program should have printed $1, and not:" printed.txt
+}
+
+# Expects a line of printed.txt to match a pattern.
+expect_line() {
+  grep -q "$1" printed.txt || fail "a program should have printed a line like $1, in:" printed.txt
+}
+
+# Expects src/main.stet not to compile, with an error that matches a pattern.
+expect_error() {
+  if stet check > checked.txt 2>&1; then fail "this was accepted:" src/main.stet; fi
+  grep -q "$1" checked.txt || fail "the error should have been $1, and not:" checked.txt
 }
