@@ -21,9 +21,9 @@ pub fn Color.toward(self, target: Color, fraction: Fraction) -> Color {
   claim is_nearest(result, self, target, fraction)
 
   Color {
-    red: fixed.blend(@red, target.red, fraction),
-    green: fixed.blend(@green, target.green, fraction),
-    blue: fixed.blend(@blue, target.blue, fraction),
+    red: fixed.nearest_value(@red, target.red, fraction),
+    green: fixed.nearest_value(@green, target.green, fraction),
+    blue: fixed.nearest_value(@blue, target.blue, fraction),
   }
 }
 

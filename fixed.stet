@@ -8,7 +8,7 @@ pub type Fraction = Int where 0 <= it <= one
 
 // Returns the value that's a fraction of the way from start to target, to the nearest whole number.
 // A tie goes toward the target, so that fading up and fading down take the same steps.
-pub fn blend(start: u8, target: u8, fraction: Fraction) -> u8 {
+pub fn nearest_value(start: u8, target: u8, fraction: Fraction) -> u8 {
   claim is_nearest(result, start, target, fraction)
 
   distance = (Int(target) - start).abs()

@@ -1,7 +1,7 @@
 // An author's list of the levels that a machine can show, which may be in any order and have
 // repeats.
 import ./color { Color }
-import ./entry_lists
+import ./number_lists
 import ./fixed { Fraction, one }
 
 // The midpoint of two levels is a multiple of a half, so the nearest level is the same throughout
@@ -19,7 +19,7 @@ pub fn Levels.new(listed: [u8]) -> Levels {
 
   if listed.is_empty() { return Levels { listed, nearest: [] } }
 
-  distinct = entry_lists.once_each(listed.map(Int), 256)
+  distinct = number_lists.once_each(listed.map(Int), 256)
   Levels { listed, nearest: List.filled_by(half_count, half => nearest_to(half, distinct)) }
 }
 
@@ -62,15 +62,15 @@ pub inline fn Levels.color_at(self, start: Color, target: Color, fraction: Fract
   }
 
   Color {
-    red: @blend(start.red, target.red, fraction),
-    green: @blend(start.green, target.green, fraction),
-    blue: @blend(start.blue, target.blue, fraction),
+    red: @nearest_level(start.red, target.red, fraction),
+    green: @nearest_level(start.green, target.green, fraction),
+    blue: @nearest_level(start.blue, target.blue, fraction),
   }
 }
 
 // Returns the level that's nearest to the point a fraction of the way from start to target. If that
 // level is behind the start or past the target, it returns that end, since no fade may leave them.
-fn Levels.blend(self, start: u8, target: u8, fraction: Fraction) -> u8 {
+fn Levels.nearest_level(self, start: u8, target: u8, fraction: Fraction) -> u8 {
   proved require not @listed.is_empty() and 0 < fraction < one
   claim takes_nearest(result, start, target, fraction, @listed)
 
@@ -91,7 +91,7 @@ fn Levels.blend(self, start: u8, target: u8, fraction: Fraction) -> u8 {
 }
 
 // Whether a fixed-point `point` that's short of the target is in a half, by the rule for edges that
-// `blend` gives.
+// `nearest_level` gives.
 spec fn is_in_half(point: Int, half: Int, start: Int, target: Int) -> Bool {
   past = 2 * point - half * one
   if start < target {
@@ -168,7 +168,7 @@ pub proof fn goes_as_far(
 ) {
   require not levels.listed.is_empty() and 0 < earlier <= later < one
 
-  spec before = levels.blend(start, target, earlier)
-  spec after = levels.blend(start, target, later)
+  spec before = levels.nearest_level(start, target, earlier)
+  spec after = levels.nearest_level(start, target, later)
   claim if start <= target { before <= after } else { before >= after }
 }

@@ -1,29 +1,31 @@
 import ./helpers { four_levels, gray }
 
 // What one channel shows, at any fraction.
-fn Levels.channel_at(self, start: u8, target: u8, fraction: Fraction) -> u8 {
+fn Levels.shown_at(self, start: u8, target: u8, fraction: Fraction) -> u8 {
   @color_at(gray(start), gray(target), fraction).red
 }
 
 test "a channel takes the level that's nearest to its exact point" {
-  expect Levels(four_levels).blend(0, 255, one / 5) == 85
-  expect Levels(four_levels).blend(255, 0, one / 5) == 170
+  expect Levels(four_levels).nearest_level(0, 255, one / 5) == 85
+  expect Levels(four_levels).nearest_level(255, 0, one / 5) == 170
 
   // The point is 2.6 and then 2.4. Rounded to 3 or 2 first, it would tie.
-  expect Levels([0, 6]).blend(0, 6, one * 26 / 60) == 0
-  expect Levels([0, 4, 6]).blend(6, 0, one * 36 / 60) == 4
+  expect Levels([0, 6]).nearest_level(0, 6, one * 26 / 60) == 0
+  expect Levels([0, 4, 6]).nearest_level(6, 0, one * 36 / 60) == 4
 }
 
 test "a tie goes toward the target" {
   levels = Levels([10, 13])
-  expect levels.blend(10, 13, one / 2) == 13 and levels.blend(10, 13, one / 2 - 1) == 10
-  expect levels.blend(13, 10, one / 2) == 10 and levels.blend(13, 10, one / 2 - 1) == 13
+  expect levels.nearest_level(10, 13, one / 2) == 13
+    and levels.nearest_level(10, 13, one / 2 - 1) == 10
+  expect levels.nearest_level(13, 10, one / 2) == 10
+    and levels.nearest_level(13, 10, one / 2 - 1) == 13
 }
 
 test "a level behind the start or past the target gives way to that end" {
-  expect Levels(four_levels).blend(100, 255, one / 8) == 100
-  expect Levels(four_levels).blend(255, 100, one * 7 / 8) == 100
-  expect Levels(four_levels).blend(100, 100, one / 2) == 100
+  expect Levels(four_levels).nearest_level(100, 255, one / 8) == 100
+  expect Levels(four_levels).nearest_level(255, 100, one * 7 / 8) == 100
+  expect Levels(four_levels).nearest_level(100, 100, one / 2) == 100
 }
 
 test "no levels, and all 256, both give the nearest whole value" (
@@ -42,12 +44,12 @@ test "the two ends are exact, whatever the levels" (listed: List<u8>, start: Col
 
 test "a target that's midway between two levels has the one that doesn't pass it, until 1.0" {
   levels = Levels([0, 100])
-  expect levels.channel_at(0, 50, one - 1) == 0 and levels.channel_at(0, 50, one) == 50
-  expect levels.channel_at(100, 50, one - 1) == 100 and levels.channel_at(100, 50, one) == 50
+  expect levels.shown_at(0, 50, one - 1) == 0 and levels.shown_at(0, 50, one) == 50
+  expect levels.shown_at(100, 50, one - 1) == 100 and levels.shown_at(100, 50, one) == 50
 }
 
 // A plain version, which tries every level. It's in floats, which are exact at these sizes.
-fn model_blend(listed: [u8], start: u8, target: u8, fraction: Int) -> u8 {
+fn model_level(listed: [u8], start: u8, target: u8, fraction: Int) -> u8 {
   if fraction == 0 { return start }
   if fraction == 65_536 { return target }
 
@@ -66,8 +68,8 @@ test "a channel agrees with a plain model" (
   fraction: Fraction,
 ) {
   listed = others + [first]
-  expect Levels(listed).channel_at(start, target, fraction)
-    == model_blend(listed, start, target, fraction)
+  expect Levels(listed).shown_at(start, target, fraction)
+    == model_level(listed, start, target, fraction)
 }
 
 // Generated inputs would seldom tie.
@@ -80,8 +82,8 @@ test "a channel agrees with the model on each side of a tie, for every list of l
     for start in values {
       for target in values {
         for fraction in [0, 1, one / 4, one / 2 - 1, one / 2, one / 2 + 1, one - 1, one] {
-          expect levels.channel_at(start, target, fraction)
-            == model_blend(listed, start, target, fraction)
+          expect levels.shown_at(start, target, fraction)
+            == model_level(listed, start, target, fraction)
         }
       }
     }

@@ -6,7 +6,7 @@ must be proved
 must not panic
 
 import ./color
-import ./entry_lists
+import ./number_lists
 import ./fixed
 import ./level_lists { Levels }
 
@@ -282,7 +282,7 @@ internal fn Fade.fading_entries(self) -> List<Int> {
   claim every entry: Int { result.has(entry) == @entries.has(entry) }
   claim result.size <= @start.size
 
-  entry_lists.once_each(@entries, @start.size)
+  number_lists.once_each(@entries, @start.size)
 }
 
 // Each frame is worked out from the start palette, so rounding errors don't add up.

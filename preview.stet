@@ -5,7 +5,7 @@ pub module
 must not panic
 
 import unicode
-import ./entry_lists
+import ./number_lists
 import ./palette_fade { Color, Frame, Plan, one }
 import ./timelines { TimelinePlan }
 
@@ -48,7 +48,7 @@ fn note(frame: Frame) -> Str {
 // lists. A row's note names the cues that were held or capped on that frame.
 pub fn timeline_listing(plan: TimelinePlan) -> Text {
   listed = plan.runs.flat_map(run => run.entries)
-  entries = entry_lists.once_each(listed, plan.timeline.start.size)
+  entries = number_lists.once_each(listed, plan.timeline.start.size)
   notes = timeline_notes(plan)
   heading: List<Text> = ["frame", "note"]
   var rows: List<List<Text>> = [heading + entries.map(entry => "[{entry}]")]

@@ -234,7 +234,7 @@ fn Timeline.check_against_earlier(self, later: Int) fails TimelineProblem {
   }
 
   cue = @cues[later]
-  is_listed = entry_lists.marks(cue.entries, @start.size)
+  is_listed = number_lists.marks(cue.entries, @start.size)
   for earlier in 0..later {
     other = @cues[earlier]
     if other.end() <= cue.begin or cue.end() <= other.begin { continue }

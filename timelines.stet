@@ -7,7 +7,7 @@ must not panic
 
 part timeline_check
 
-import ./entry_lists
+import ./number_lists
 import ./level_lists { Levels }
 import ./palette_fade {
   Color, Fraction, Problem, max_color_count, max_frame_count, one, progress_at,
@@ -184,7 +184,7 @@ pub fn Timeline.plan(self, levels: List<u8> = []) -> TimelinePlan fails Timeline
   for number, cue in @cues {
     invariant Cue.ask.calls.size == @cues[..number].sum(each => each.questions())
 
-    runs.push(cue.run(entry_lists.once_each(cue.entries, @start.size)))
+    runs.push(cue.run(number_lists.once_each(cue.entries, @start.size)))
   }
 
   @follow(runs, Levels(levels))
@@ -343,7 +343,7 @@ fn Timeline.next_palette(
     cue = @cues[number]
     run = runs[number]
     fraction = cue.fraction_on(frame, run)
-    blend(edit palette, palettes[cue.begin], cue.target, run.entries, fraction, levels)
+    set_colors(edit palette, palettes[cue.begin], cue.target, run.entries, fraction, levels)
   }
 
   palette
@@ -358,7 +358,7 @@ fn Cue.fraction_on(self, frame: Int, run: Run) -> Fraction {
 
 // Sets these entries to their colors a fraction of the way from the start to the target. It's
 // inline for the sake of shows that have a cue for each entry.
-inline fn blend(
+inline fn set_colors(
   edit palette: [Color],
   start: [Color],
   target: [Color],
