@@ -113,6 +113,9 @@ pub data Frame {
 
 // A fade's frames, from frame zero to the final one. These claims are on the type, and not on
 // `Fade.plan`, so that they hold of every Plan, whichever curve it came from.
+//
+// Unlike a TimelinePlan, it doesn't keep its levels. All of its fields are public, so a program may
+// name each of them in a pattern, and one more would break that.
 pub type Plan { pub readonly fade: Fade, pub readonly frames: List<Frame> }
   claim @fade.is_valid() and @frames.size == @fade.frame_count + 1
   claim every frame in @frames { frame.palette.size == @fade.start.size }

@@ -58,7 +58,8 @@ pub type TimelinePlan {
   // There's one for each cue.
   internal readonly runs: List<Run>,
 
-  // The levels, as they were given.
+  // The levels, as they were given, so that the claims below can speak of them. A Plan can't have
+  // such a field, but this type can, since `runs` already stops a pattern from naming every field.
   internal readonly levels: List<u8>,
 }
   claim @timeline.is_valid() and @palettes.size == @timeline.frame_count + 1
@@ -75,7 +76,9 @@ pub type TimelinePlan {
     }
   }
 
-  // Any step of a cue that used 0 shows its start, and any that used 1.0 shows its target.
+  // Any step of a cue that used 0 shows its start, and any that used 1.0 shows its target. The last
+  // claim implies this, but only while `is_rounded` says so. This one doesn't mention the levels,
+  // so a change to how they're chosen can't loosen it unnoticed.
   claim every number, cue in @timeline.cues {
     every step in 0..=cue.frame_count {
       every entry in cue.entries {
