@@ -1,8 +1,8 @@
 // An author's list of the levels that a machine can show, which may be in any order and have
 // repeats.
 import ./color { Color }
-import ./number_lists
 import ./fixed { Fraction, one }
+import ./number_lists
 
 // The midpoint of two levels is a multiple of a half, so the nearest level is the same throughout
 // each half of a unit. Half n runs from n / 2 to (n + 1) / 2.

@@ -6,9 +6,10 @@ must be proved
 must not panic
 
 import ./color
-import ./number_lists
+import ./corrections
 import ./fixed
 import ./level_lists { Levels }
+import ./number_lists
 
 pub type Color = color.Color
 pub type Rgb = color.Rgb
@@ -240,7 +241,7 @@ fn Fade.follow(self, requests: [Int], levels: Levels) -> Plan {
     invariant Levels.color_at.calls.size <= number * @start.size
     invariant every frame in frames { @shows(frame.palette, frame.fraction, levels) }
 
-    fraction = requested.clamp(fraction, one)
+    fraction = corrections.correct(requested, fraction)
     palette = @palette_at(fading, fraction, levels)
     frames.push(Frame { requested, fraction, palette })
   }
@@ -323,7 +324,7 @@ spec fn Fade.shows(self, palette: [Color], fraction: Fraction, levels: Levels) -
 // Whether each frame goes as far as was requested, short of turning back or passing the end.
 spec fn follows_requests(frames: [Frame]) -> Bool {
   every number, frame in frames {
-    frame.fraction == min(max(frame.requested, fraction_before(frames, number)), one)
+    corrections.is_corrected(frame.fraction, frame.requested, fraction_before(frames, number))
   }
 }
 

@@ -5,6 +5,7 @@ pub module
 must not panic
 
 import unicode
+import ./corrections { Correction }
 import ./number_lists
 import ./palette_fade { Color, Frame, Plan, one }
 import ./timelines { TimelinePlan }
@@ -40,8 +41,7 @@ fn note(frame: Frame) -> Str {
   claim (result == "held") == (frame.requested < frame.fraction)
   claim (result == "capped") == (frame.requested > frame.fraction)
 
-  if frame.requested < frame.fraction { return "held" }
-  if frame.requested > frame.fraction { "capped" } else { "" }
+  Correction.between(frame.requested, frame.fraction).note
 }
 
 // Lists a timeline's plan with a row for each frame, and a column for each entry that any cue
@@ -70,7 +70,7 @@ fn timeline_notes(plan: TimelinePlan) -> List<Text> {
       if correction == :obeyed { continue }
       edit text = notes[cue.begin + step]
       if not text.is_empty() { text.add(", ") }
-      text.add("{number} {correction.name}")
+      text.add("{number} {correction.note}")
     }
   }
 

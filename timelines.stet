@@ -7,8 +7,9 @@ must not panic
 
 part timeline_check
 
-import ./number_lists
+import ./corrections { Correction }
 import ./level_lists { Levels }
+import ./number_lists
 import ./palette_fade {
   Color, Fraction, Problem, max_color_count, max_frame_count, one, progress_at,
 }
@@ -140,7 +141,8 @@ internal type Run {
   internal readonly entries: List<Int>,
 
   // How far the cue has gone on each step, and whether that's what its curve asked for. A plan may
-  // have as many steps as colors, so these are kept small.
+  // have as many steps as colors, so these are kept small: a step has a byte for its correction,
+  // where a single fade's Frame has the curve's whole answer.
   internal readonly fractions: List<SmallFraction>,
   internal readonly corrections: List<Correction>,
 }
@@ -151,17 +153,14 @@ internal type Run {
   claim every step in 1..@fractions.size { @fractions[step - 1] <= @fractions[step] }
 
 internal type SmallFraction = u32 where it <= one
-internal type Correction = obeyed | held | capped
 
 // Adds a step that goes as far as was requested, short of turning back or passing the end.
 inline fn Run.add_step(edit self, requested: Int) {
   proved require @fractions.size > 0 or requested == 0
 
-  fraction = requested.clamp(@fractions.last() else 0, one)
+  fraction = corrections.correct(requested, @fractions.last() else 0)
   @fractions.push(u32(fraction))
-  @corrections.push(
-    if requested < fraction { :held } else if requested > fraction { :capped } else { :obeyed }
-  )
+  @corrections.push(Correction.between(requested, fraction))
 }
 
 // Works out every frame of the timeline. Each cue's curve is asked and corrected just as in
@@ -446,7 +445,7 @@ spec fn Cue.has_steps(self, run: Run) -> Bool {
 internal spec fn Cue.is_followed_by(self, run: Run) -> Bool {
   every step, fraction in run.fractions {
     requested = @requested_on(step)
-    fraction == min(max(requested, run.fraction_before(step)), one)
+    corrections.is_corrected(fraction, requested, run.fraction_before(step))
       and (run.corrections[step] == :held) == (requested < fraction)
       and (run.corrections[step] == :capped) == (requested > one)
   }
