@@ -52,6 +52,29 @@ spec fn is_nearest_to(half: Int, level: u8, levels: [u8]) -> Bool {
     and every other in levels { gap(4 * level, 2 * half + 1) <= gap(4 * other, 2 * half + 1) }
 }
 
+// Sets these entries to their colors a fraction of the way from the start to the target, for a
+// single fade or a cue. It's inline for the sake of shows that have a cue for each entry.
+pub inline fn Levels.set_colors(
+  self,
+  edit palette: [Color],
+  start: [Color],
+  target: [Color],
+  entries: [Int],
+  fraction: Fraction,
+) {
+  proved require palette.size == start.size == target.size
+  proved require every entry in entries { 0 <= entry < palette.size }
+  claim every at, before in old palette {
+    palette[at] == if entries.has(at) { @color_at(start[at], target[at], fraction) } else { before }
+  }
+
+  claim Levels.color_at.calls.size == entries.size
+
+  for entry in entries {
+    palette[entry] = @color_at(start[entry], target[entry], fraction)
+  }
+}
+
 // Returns a fading entry's color. At 0 and at `one`, that's its start and its target, even if those
 // aren't levels. It's inline so that a fade with no levels loses no speed.
 pub inline fn Levels.color_at(self, start: Color, target: Color, fraction: Fraction) -> Color {

@@ -297,19 +297,7 @@ fn Fade.palette_at(self, fading: [Int], fraction: Fraction, levels: Levels) -> L
   claim Levels.color_at.calls.size == fading.size
 
   var palette = @start
-  for done, entry in fading {
-    invariant palette.size == @start.size and every at, start in @start {
-      palette[at]
-        == if fading[..done].has(at) {
-          levels.color_at(start, @target[at], fraction)
-        } else {
-          start
-        }
-    }
-
-    palette[entry] = levels.color_at(@start[entry], @target[entry], fraction)
-  }
-
+  levels.set_colors(edit palette, @start, @target, fading, fraction)
   palette
 }
 

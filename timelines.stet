@@ -345,7 +345,7 @@ fn Timeline.next_palette(
     cue = @cues[number]
     run = runs[number]
     fraction = cue.fraction_on(frame, run)
-    set_colors(edit palette, palettes[cue.begin], cue.target, run.entries, fraction, levels)
+    levels.set_colors(edit palette, palettes[cue.begin], cue.target, run.entries, fraction)
   }
 
   palette
@@ -356,28 +356,6 @@ fn Cue.fraction_on(self, frame: Int, run: Run) -> Fraction {
   proved require 0 <= @begin <= frame < @begin + run.fractions.size
 
   run.fractions[frame - @begin]
-}
-
-// Sets these entries to their colors a fraction of the way from the start to the target. It's
-// inline for the sake of shows that have a cue for each entry.
-inline fn set_colors(
-  edit palette: [Color],
-  start: [Color],
-  target: [Color],
-  entries: [Int],
-  fraction: Fraction,
-  levels: Levels,
-) {
-  proved require palette.size == start.size == target.size
-  proved require every entry in entries { 0 <= entry < palette.size }
-  claim every at, before in old palette {
-    palette[at]
-      == if entries.has(at) { levels.color_at(start[at], target[at], fraction) } else { before }
-  }
-
-  for entry in entries {
-    palette[entry] = levels.color_at(start[entry], target[entry], fraction)
-  }
 }
 
 // Whether a cue moves an entry between a frame and the one before it.
