@@ -82,7 +82,7 @@ const swatch_size = 16
 
 // Draws the plan as an SVG file, with a row for each frame and a column for every entry of the
 // palette. Frame zero is at the top, and a channel of 255 is full brightness.
-pub fn svg(plan: Plan) -> Text { draw(plan, 255) }
+pub fn svg(plan: Plan) -> Text { draw(plan.frames, frame => frame.palette, 255) }
 
 // The channel value that means full brightness.
 type FullBrightness = Int where 1 <= it <= 255
@@ -100,31 +100,31 @@ pub BadFullBrightness is Shown {
 pub fn svg_scaled(plan: Plan, full_brightness: Int) -> Text fails BadFullBrightness {
   claim succeeds == (1 <= full_brightness <= 255)
 
-  full = FullBrightness.of(full_brightness) else fail BadFullBrightness { value: full_brightness }
-  draw(plan, full)
+  draw(plan.frames, frame => frame.palette, checked_brightness(full_brightness))
 }
 
 // Draws a timeline's plan as `svg` draws a single fade's.
-pub fn timeline_svg(plan: TimelinePlan) -> Text { draw_timeline(plan, 255) }
+pub fn timeline_svg(plan: TimelinePlan) -> Text { draw(plan.palettes, palette => palette, 255) }
 
 // Draws a timeline's plan as `svg_scaled` draws a single fade's.
 pub fn timeline_svg_scaled(plan: TimelinePlan, full_brightness: Int) -> Text
     fails BadFullBrightness {
   claim succeeds == (1 <= full_brightness <= 255)
 
-  full = FullBrightness.of(full_brightness) else fail BadFullBrightness { value: full_brightness }
-  draw_timeline(plan, full)
+  draw(plan.palettes, palette => palette, checked_brightness(full_brightness))
 }
 
-fn draw(plan: Plan, full: FullBrightness) -> Text {
-  var out = opening_tag(plan.fade.start.size, plan.frames.size)
-  for number, frame in plan.frames { add_row(edit out, number, frame.palette, full) }
-  out + "</svg>\n"
+fn checked_brightness(value: Int) -> FullBrightness fails BadFullBrightness {
+  FullBrightness.of(value) else fail BadFullBrightness { value }
 }
 
-fn draw_timeline(plan: TimelinePlan, full: FullBrightness) -> Text {
-  var out = opening_tag(plan.timeline.start.size, plan.palettes.size)
-  for number, palette in plan.palettes { add_row(edit out, number, palette, full) }
+// Draws either kind of plan, with a row for each frame. It borrows their palettes, since a plan may
+// be too large to copy.
+fn draw<Row>(rows: [Row], palette_of: fn(Row) -> [Color], full: FullBrightness) -> Text {
+  proved require rows.size > 0
+
+  var out = opening_tag(palette_of(rows[0]).size, rows.size)
+  for number, row in rows { add_row(edit out, number, palette_of(row), full) }
   out + "</svg>\n"
 }
 
