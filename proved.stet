@@ -17,8 +17,9 @@ spec fn progress_of(number: Int, frame_count: Int) -> Int {
 }
 
 // Every curve whose answer depends only on the progress is some table of answers.
-pub fn plan_with_any_table(fade: Fade, answers: [Int], levels: [u8]) -> Plan fails Problem {
-  require answers.size == one + 1
+pub type AnyTable = List<Int> where it.size == one + 1
+
+pub fn plan_with_any_table(fade: Fade, answers: AnyTable, levels: [u8]) -> Plan fails Problem {
   claim succeeds == fade.is_valid()
 
   // Each frame uses the curve's answer for that frame's progress.
@@ -81,8 +82,6 @@ pub fn with_any_table(cue: Cue, answers: AnyTable) -> Cue {
   Cue { ..cue, curve: answer_in(_, answers) }
 }
 
-pub type AnyTable = List<Int> where it.size == one + 1
-
 fn answer_in(progress: Fraction, answers: AnyTable) -> Int { answers[progress] }
 
 pub fn plan_any_timeline(timeline: Timeline, levels: [u8]) -> TimelinePlan fails TimelineProblem {
@@ -129,7 +128,7 @@ pub fn single_fade_for(plan: TimelinePlan, number: Size) -> Plan fails Problem {
   // The two have the same answers from the curve, and so they go as far on each step.
   prove every step, frame in single.frames { frame.requested == cue.requested_on(step) }
   proof if plan.follows_its_curves() {
-    same_fractions(cue, plan.runs[number], single, cue.frame_count)
+    go_as_far(run_fractions(plan.runs[number]), plan_fractions(single), cue.frame_count)
   }
 
   // Both round that point to the same levels, which can only be done in one way.
@@ -154,14 +153,21 @@ pub fn single_fade_for(plan: TimelinePlan, number: Size) -> Plan fails Problem {
   single
 }
 
-proof fn same_fractions(cue: Cue, run: timelines.Run, single: Plan, last: Int) {
-  require 0 <= last < single.frames.size and run.fractions.size == single.frames.size
-  require cue.is_followed_by(run)
-  require every step, frame in single.frames { frame.requested == cue.requested_on(step) }
-  claim every step in 0..=last { run.fractions[step] == single.frames[step].fraction }
+// Two fades go as far on every step, if they do on each step that they begin from the same point.
+proof fn go_as_far(a: [Int], b: [Int], last: Int) {
+  require 0 <= last < a.size == b.size and a[0] == b[0]
+  require every step in 1..a.size {
+    if a[step - 1] == b[step - 1] { a[step] == b[step] }
+  }
 
-  if last > 0 { same_fractions(cue, run, single, last - 1) }
+  claim every step in 0..=last { a[step] == b[step] }
+
+  if last > 0 { go_as_far(a, b, last - 1) }
 }
+
+spec fn plan_fractions(plan: Plan) -> [Int] { plan.frames.map(frame => Int(frame.fraction)) }
+
+spec fn run_fractions(run: timelines.Run) -> [Int] { run.fractions.map(fraction => Int(fraction)) }
 
 spec fn has_same_levels(a: [u8], b: [u8]) -> Bool {
   every level: u8 { a.has(level) == b.has(level) }
@@ -181,7 +187,7 @@ pub fn plan_fade_twice(fade: Fade, answers: AnyTable, levels: [u8], relisted: [u
 
   a = plan_with_any_table(fade, answers, levels)
   b = plan_with_any_table(fade, answers, relisted)
-  proof plans_go_as_far(a, b, fade.frame_count)
+  proof go_as_far(plan_fractions(a), plan_fractions(b), fade.frame_count)
   prove every number in 1..fade.frame_count {
     every entry in fade.entries {
       a.frames[number].palette[entry] == b.frames[number].palette[entry]
@@ -199,14 +205,6 @@ pub fn plan_fade_twice(fade: Fade, answers: AnyTable, levels: [u8], relisted: [u
   }
 
   (a, b)
-}
-
-proof fn plans_go_as_far(a: Plan, b: Plan, last: Int) {
-  require 0 <= last < a.frames.size and a.frames.size == b.frames.size
-  require every number, frame in a.frames { frame.requested == b.frames[number].requested }
-  claim every number in 0..=last { a.frames[number].fraction == b.frames[number].fraction }
-
-  if last > 0 { plans_go_as_far(a, b, last - 1) }
 }
 
 proof fn rounds_one_way(
@@ -288,7 +286,9 @@ proof fn timelines_agree(a: TimelinePlan, b: TimelinePlan, last: Int) {
       }
     } by {
       step = last - cue.begin
-      runs_go_as_far(cue, a.runs[number], b.runs[number], step)
+      prove cue.is_followed_by(a.runs[number]) and cue.is_followed_by(b.runs[number])
+      prove a.runs[number].fractions.size == b.runs[number].fractions.size == cue.frame_count + 1
+      go_as_far(run_fractions(a.runs[number]), run_fractions(b.runs[number]), step)
       rounds_one_way(
         a.palettes[cue.begin + step][entry],
         b.palettes[cue.begin + step][entry],
@@ -300,14 +300,6 @@ proof fn timelines_agree(a: TimelinePlan, b: TimelinePlan, last: Int) {
       )
     }
   }
-}
-
-proof fn runs_go_as_far(cue: Cue, a: timelines.Run, b: timelines.Run, step: Int) {
-  require 0 <= step < a.fractions.size and a.fractions.size == b.fractions.size
-  require cue.is_followed_by(a) and cue.is_followed_by(b)
-  claim a.fractions[step] == b.fractions[step]
-
-  if step > 0 { runs_go_as_far(cue, a, b, step - 1) }
 }
 
 spec fn can_show(levels: [u8], color: Color) -> Bool {
