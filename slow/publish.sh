@@ -8,7 +8,7 @@ set -eu
 # Publishing writes package.proved beside the source, so it's given a copy.
 copy=$(mktemp -d)
 trap 'rm -rf "$project" "$copy"' EXIT
-cp -R "$package"/*.stet "$package"/*.tests "$package/proofs" "$copy"
+cp -R "$package"/*.stet "$package"/*.tests "$package/proved" "$package/proofs" "$copy"
 published=$project/tmp/published
 (cd "$copy" && stet publish "$published" palette_fade 1.0) > published.txt 2>&1 ||
   fail "publishing failed" published.txt
