@@ -1,11 +1,14 @@
 # palette_fade
-Plans fades for indexed-color palettes: to black, to a flash of white, or from one scene's colors to another's. You give it two palettes, a frame count, the entries that take part and a curve. It works out every frame in fixed point, so your game only copies the colors in. Several fades can be planned together, on a [timeline](#timelines), and either kind can keep to a machine's own [levels](#levels).
+This package plans fades for games and demos that use indexed-color palettes: to black, to a flash of white, or from one scene's colors to another's. It works out every frame ahead of time, in fixed point, so your game only has to copy the colors in. Whatever curve you give it, each color lands exactly on its target, and never turns back or overshoots.
 
-Add it to your project, where DIR is this folder:
+You can also plan several fades together on a [timeline](#timelines), keep to a machine's own [levels](#levels), and [preview](#previews) a plan before you ship it.
+
+## Planning a fade
+Add the package to your project, where DIR is this folder:
 
     stet add DIR retro/palette_fade
 
-Then plan a fade:
+Then give it two palettes, a frame count, the entries that take part and a curve:
 
 ```stet example=fade
 import retro/palette_fade { Color, Fade }
@@ -37,18 +40,9 @@ Its output begins with the preview:
         3  0.56250  0.56250        #2a4f69  #703800
         4        -  1.00000        #000000  #000000
 
-A fade with a `frame_count` of N has frames 0 to N. Those two are the start and the target, so the curve isn't asked about them, and its column has a dash. A `Color` has `red`, `green` and `blue` bytes, and smaller ranges, such as VGA's 0 to 63, can be planned as they are. `preview.svg_scaled` draws those at their real brightness.
+A fade with a `frame_count` of N has frames 0 to N. Those two are the start and the target, so the curve isn't asked about them, and its column has a dash. The next column has the fraction of the fade that the frame used.
 
-`plan` fails with a `Problem` for the first of these that applies. `fade.check()` tests the same things without planning.
-
-| Problem | When |
-|-|-|
-| `:sizes_differ(start, target)` | The palettes differ in size |
-| `:bad_frame_count(count)` | The frame count is outside 1 to 1,000,000 (`max_frame_count`) |
-| `:no_such_entry(entry)` | An entry isn't in the palettes |
-| `:too_large(count, limit)` | The plan would hold more than 100,000,000 colors (`max_color_count`), counted as (frame count + 1) × the palette's size, whichever entries fade |
-
-The whole plan is kept in memory, at three bytes for each of the palette's colors on each frame, plus 50 bytes or more for the frame. The largest plan's frames need 300 to 480 MB, depending on the palette's size, and about 350 MB for a palette of 256. A plan also keeps a copy of its `Fade`, which only matters with millions of colors or entries: with 50 million of each, over one frame, the whole plan needs about 1 GB.
+A `Color` has `red`, `green` and `blue` bytes, and smaller ranges, such as VGA's 0 to 63, can be planned as they are. Your program panics if it passes `Color.rgb` a number outside 0 to 0xffffff, or passes a `Fraction` outside 0 to `one`.
 
 ## Curves
 A curve takes the progress through the fade, from 0 to `one` (65,536), and returns how far the colors should have moved, on the same scale. `curves` has `linear`, `ease_in`, `ease_out` and `ease_in_out`. Any function or closure that changes nothing will do, such as a lookup in your own table:
@@ -115,23 +109,7 @@ fn flicker(target: [Color]) -> Cue {
 }
 ```
 
-`plan` fails with a `TimelineProblem` for the first of these that applies. `timeline.check()` tests the same things without planning.
-
-| TimelineProblem | When |
-|-|-|
-| `:bad_frame_count(count)` | The timeline's frame count is outside 1 to 1,000,000 |
-| `:bad_cue(number, problem)` | This is the first cue that has one of the problems below |
-| `:too_large(count, limit)` | The plan would hold more than 100,000,000 colors, counted as for a single fade |
-| `:clash(cue, earlier, entry)` | This is the first cue that clashes with one listed before it, the first of those that it clashes with, and the lowest entry that the two share |
-
-| CueProblem | When |
-|-|-|
-| `:sizes_differ(start, target)` | Its target's size isn't the start palette's |
-| `:bad_frame_count(count)` | Its frame count is outside 1 to 1,000,000 |
-| `:outside_timeline(begin, end, final)` | It begins before frame 0, or ends after the final frame |
-| `:no_such_entry(entry)` | It lists an entry that isn't in the palette |
-
-A ten-minute show, with 36,000 frames, 256 entries and 2,000 cues, is planned in 0.1 to 0.3 s. A plan needs about as much memory as a single fade's, plus a copy of its `Timeline`, and five bytes for each frame of each cue that has entries. So the largest plans take from 330 MB and 0.7 s, with one cue, to 860 MB and 3 s, with a cue for each entry throughout. The extreme of 50 million colors in one cue adds about 1.3 GB to its timeline. The memory for `check` grows with the palette and the cues, and not with the frames.
+Each cue keeps its own copy of its table, and the plan copies it again. So put a large table in a `const`, and read it from a named curve, as [Time and memory](#time-and-memory) explains.
 
 ## Levels
 Old machines show only a few levels in each channel. Give those to `plan`, after the curve:
@@ -169,24 +147,24 @@ For a timeline, write `timeline.plan(levels)`, and they go for all of its cues.
 
 One list serves red, green and blue. It may be in any order, and have repeats. With no list, or an empty one, every value from 0 to 255 is a level. While the fade is between 0 and 1.0, a fading channel takes the level that's nearest to the exact point that it has reached, and of two, the one nearer its target. Curves are asked, held and capped as they are without levels.
 
-The levels are bytes, in a List, an array or a slice. A `Text` or a `Str` doesn't compile, so turn a setting such as "0, 85, 170, 255" into numbers first. Don't add `.bytes` to it, as the compiler suggests and `stet check --fix` does, since its character codes then become the levels. That also happens where text can't be told from bytes: with a quoted literal, in the call or in a `const` that has no type, and with text that has been through a `[u8]` parameter of your own. So declare such a parameter as `List<u8>`.
-
 **Your own colors aren't rounded,** so make the start and the targets from your levels. One that isn't a level isn't refused, either. Any frame that used 0 shows the start exactly, and any that used 1.0 shows the target, so a fade with a delay waits, and a game can stop copying at 1.0. In between, the channel stays at its start while the nearest level is behind that, and takes its target once the nearest level is past that. So with the levels 0, 85, 170 and 255, a channel goes from 100 to 240 over 7 frames as 100, 100, 170, 170, 170, 170, 240, 240. Entries that aren't fading keep their colors too.
 
-The ten-minute show is planned in 0.1 to 0.3 s with levels as well. Each plan first makes a table of them, which takes about 0.2 ms if there are 256.
+**The levels are bytes, and not text.** A List, an array or a slice will do. A `Text` or a `Str` doesn't compile, so turn a setting such as "0, 85, 170, 255" into numbers first. Don't add `.bytes` to it, as the compiler suggests and `stet check --fix` does, since its character codes then become the levels. That also happens with a quoted literal, in the call or in a `const` that has no type, and with text that has been through a `[u8]` parameter of your own. So declare such a parameter as `List<u8>`.
 
 ## Previews
+A listing shows a plan as text, and a picture shows it as an SVG file.
+
 | Call | What it returns |
 |-|-|
 | `preview.listing(plan)` | A table of the fading entries on each frame, which notes where the curve was held or capped |
 | `preview.svg(plan)` | A picture of the whole palette, with a row for each frame, where 255 is full brightness |
-| `preview.svg_scaled(plan, 63)` | The same picture, where the value that you give is full brightness |
+| `preview.svg_scaled(plan, 63)` | The same picture, where the value that you give is full brightness, such as 63 for VGA |
 | `preview.timeline_listing(plan)` | A table of the entries that any cue lists, which notes the cues that were held or capped on each frame, as in "0 capped, 1 held" |
 | `preview.timeline_svg(plan)`, `preview.timeline_svg_scaled(plan, 63)` | The same pictures, of a timeline |
 
 A scaled picture fails with `BadFullBrightness` unless that value is from 1 to 255. It draws a channel as value × 255 / full, to the nearest whole number with a half going up, and a value above full as 255. The plan and the listing keep your own values.
 
-A preview needs far more memory than its plan, and has no limit of its own. For the largest plan of 256 colors, that's about 5 GB for the listing if they all fade, and 13 GB for the picture. A timeline's cost the same, apart from the notes: with 256 cues that are nearly always held, its listing needs 9 GB. For the ten-minute show, the listing needs 500 to 850 MB and the picture 1.1 GB, and they take 1 to 3 s each.
+A preview has no limit of its own, and needs [far more memory](#time-and-memory) than its plan.
 
 demo/main.stet shows the listing and the picture, for fades named `blackout`, `flash`, `dusk` and `bounce`, and for `scene`, a timeline that fades out, waits and fades in:
 
@@ -194,65 +172,77 @@ demo/main.stet shows the listing and the picture, for fades named `blackout`, `f
     tmp/demo bounce
     tmp/demo dusk --svg > tmp/dusk.svg
 
-## What's proved
-For a single fade, whatever the curve returns and whatever the levels are:
-- On frame zero, every entry is its start color.
-- On the final frame, every entry in the fade is exactly its target.
-- On any frame that used 0, every entry is its start color, and on any that used 1.0, every entry in the fade is its target.
-- From one frame to the next, no channel moves away from its target or passes it. Two frames that used the same fraction have the same colors.
-- Entries that aren't in the fade keep their start colors on every frame.
-- The curve is called once for each frame between the first and the final one, in order, with that frame's progress, and never for a fade that's refused.
-- That progress is the one given under [Curves](#curves), and is never 0 or `one`. In a fade of up to 65,536 frames, the table lookup shown there finds each of those frames' own step.
-- On each of those frames, the fade has reached the point that the curve asked for, after holding or capping. With no levels, each fading channel is the nearest whole value to that point, with a tie going toward the target.
-- A fade is refused only for the reasons above, and always for those. That goes for both `check` and `plan`. The `Problem` has the right numbers, and if there are several, it's the first in that table, with the first bad entry in your list.
-- No plan is over either limit. `check` allocates no memory, and no frame is worked out for a fade that's refused.
-- Planning, the four curves and the previews can't panic, and planning always ends.
-- Planning blends no more colors than the plan holds, however often an entry is listed. The rest of its speed is only tested.
+## Limits and refusals
+A plan may have up to 1,000,000 frames after frame 0 (`max_frame_count`), and hold up to 100,000,000 colors (`max_color_count`). Those are counted as (frame count + 1) × the palette's size, whichever entries fade.
 
-For a timeline, whatever the curves return and whatever the levels are:
-- Frame 0 is the start palette, and there's a whole palette for each frame up to the final one.
-- Each cue's entries are exactly its target on its last frame, and during the cue none of their channels turns back or passes that target.
-- On any frame where a cue used 0, its entries have the colors of its beginning frame, and on any where it used 1.0, they're its target.
-- An entry changes only during a cue that lists it.
-- A cue's entries take exactly the colors of the single fade that starts from its beginning frame and has the same levels, whatever other cues there are. The cue is held and capped on the same frames as that fade. Putting that in the listing's notes is only tested.
-- A cue's curve is asked once for each frame between its first and its last, in order, with the same progress as a single fade's. It's never asked if the cue has no entries, or by `check`, or for a timeline that's refused. The proof counts the calls of one helper that asks the curve. That nothing else asks it is only tested.
-- A timeline is refused only for the reasons above, and always for those, by both `check` and `plan`. The reason is the first in those tables, with the right numbers, and no frame is worked out.
-- Checking, planning and the previews can't panic, and planning always ends.
+A single fade's `plan` fails with a `Problem` for the first of these that applies. `fade.check()` tests the same things without planning.
 
-With levels, for both a single fade and a cue:
-- On each frame that used more than 0 and less than 1.0, each fading channel is the level that's nearest to its exact point, with a tie going toward the target. If that level is behind the start or past the target, the channel is at that end.
-- If an entry's start and its targets are made of levels, so is its color on every frame.
-- The order of the levels, and any repeats, make no difference to a plan's colors. That's proved for curves whose answer depends only on the progress.
+| Problem | When |
+|-|-|
+| `:sizes_differ(start, target)` | The palettes differ in size |
+| `:bad_frame_count(count)` | The frame count is outside 1 to 1,000,000 |
+| `:no_such_entry(entry)` | An entry isn't in the palettes |
+| `:too_large(count, limit)` | The plan would hold more than 100,000,000 colors |
 
-It's also proved that `Color.rgb` takes a number apart into the right bytes. And a single fade's note for a frame is "held" or "capped" exactly when the curve was corrected that way, by however little. Putting the note in the listing is only tested.
+A timeline's `plan` fails with a `TimelineProblem` for the first of these that applies. `timeline.check()` tests the same things without planning.
 
-For a picture, it's proved that a full brightness is refused exactly when it's outside 1 to 255, and that a channel is scaled as described above, which changes nothing at 255. Putting the scaled channels in the picture is only tested.
+| TimelineProblem | When |
+|-|-|
+| `:bad_frame_count(count)` | The timeline's frame count is outside 1 to 1,000,000 |
+| `:bad_cue(number, problem)` | This is the first cue that has one of the problems below |
+| `:too_large(count, limit)` | The plan would hold more than 100,000,000 colors |
+| `:clash(cue, earlier, entry)` | This is the first cue that clashes with one listed before it, the first of those that it clashes with, and the lowest entry that the two share |
 
-The proofs stop at your curve, which may itself panic or never return, and at memory, which a plan within the limits, or its preview, can still run out of. They cover a single fade's curve that reads a port, as well as one that doesn't (see proved.stet).
+| CueProblem | When |
+|-|-|
+| `:sizes_differ(start, target)` | Its target's size isn't the start palette's |
+| `:bad_frame_count(count)` | Its frame count is outside 1 to 1,000,000 |
+| `:outside_timeline(begin, end, final)` | It begins before frame 0, or ends after the final frame |
+| `:no_such_entry(entry)` | It lists an entry that isn't in the palette |
 
-Your own proofs can rely on a single fade's nearest values where you call `plan`. A function that's just handed a `Plan` can prove that a frame which used 0 shows the start, and that one which used 1.0 shows the target. But in between, it can't prove that the plan has the nearest whole values, since it may have had levels. So a program from before levels that relied on that is no longer released.
+## What's proved, and what's only tested
+These are proved for single fades and for cues, whatever the curves return and whatever the levels are:
+- Frame 0 is the start palette, and each fade lands exactly on its target. On the way, no channel turns back or passes that target.
+- An entry changes only during a fade that lists it.
+- Each frame goes as far as its curve asked, after holding or capping, and has the colors that [Levels](#levels) describes. So a fade whose start and target are made of levels never leaves them.
+- A cue gives its entries exactly the colors that a single fade would, whatever other cues there are.
+- The order of the levels, and any repeats, make no difference, if the curve's answer depends only on the progress.
+- A single fade's curve is asked once for each frame in between, in order, with the progress given under [Curves](#curves). So is the curve of a cue that has entries, though it's only tested that no other code asks that one.
+- `check` and `plan` refuse exactly what the tables above say, with the first reason that applies.
+- Checking, planning, the four curves and the previews can't panic, and planning always ends.
 
-In the same way, a function that's just handed a `TimelinePlan` doesn't know what its cues' curves answered. If a proof needs that, give the function `proved require plan.follows_its_curves()`, which holds of every plan that `plan` returns.
+The proofs stop at your own curve, which may panic or never return, and at memory, which a plan within the limits, or its preview, can still run out of.
+
+These are only tested:
+- The previews show what was planned, and colors and problems are printed rightly. Only a picture's scaling, and the choice between "held" and "capped", are proved.
+- The four curves have their proper shapes, and never turn back.
+- Planning is fast, and the largest plans can be made. The figures for memory below were measured by hand.
+- Text doesn't compile as levels, and a list of all 256 gives the same colors as none.
+- A game with `must not panic` can be released, unless its own curve may panic, and programs from before there were levels still work, with the two exceptions [below](#relying-on-the-package-in-your-own-proofs).
+- This page's examples and the demo run as shown, and adding or publishing the package reports nothing unproved.
+
+## Finer points
+### Time and memory
+The whole plan is kept in memory, at three bytes for each of the palette's colors on each frame, plus 50 bytes or more for the frame. The largest plan's frames need 300 to 480 MB, depending on the palette's size. A plan also keeps a copy of its `Fade`, which only matters with millions of colors or entries: with 50 million of each, the whole plan needs about 1 GB.
+
+A timeline's plan needs five bytes more for each frame of each cue that has entries. So the largest take from 330 MB and 0.7 s, with one cue, to 860 MB and 3 s, with a cue for each entry throughout. **The cues themselves come on top of that, and can need far more,** since the plan copies each one's table, entries and target. A ten-minute show, with 36,000 frames, 256 entries and 2,000 cues, takes 2 GB if each cue is given a table of 65,537 steps, and 46 MB if a named curve reads that table from a `const`. One cue of 50 million colors adds about 1.3 GB.
+
+Without such copies of a table, that show is planned in 0.1 to 0.3 s, with levels or without. Preparing 256 levels adds about 0.2 ms to a plan. The memory for a timeline's `check` grows with the palette and the cues, and not with the frames.
+
+For the ten-minute show, the listing needs 500 to 850 MB and the picture 1.1 GB, and they take 1 to 3 s each. For the largest plan of 256 colors, the listing needs about 5 GB if they all fade, or 9 GB with 256 cues that are nearly always held, and the picture needs 13 GB.
+
+### Relying on the package in your own proofs
+Your proofs can rely on the claims of `plan` where you call it. A function that's just handed a plan knows less, in two ways:
+- It can prove that a `Plan` shows the start on a frame that used 0, and the target on one that used 1.0. In between, it can't prove that the plan has the nearest whole values, since it may have had levels. A program from before levels that relied on that is no longer released.
+- It doesn't know what a `TimelinePlan`'s curves answered, unless you give it `proved require plan.follows_its_curves()`. That holds of every plan that `plan` returns.
 
 A program that adds a published version, and marks it `trusted` in package.stet, can assume these without proving them again:
 - Nothing in the package panics, unless your curve does or memory runs out.
-- A single fade's colors, whatever the curve and the levels: frame zero is the start, the final frame is exactly the target, no channel turns back or passes its target, and the other entries never change. Those are rules 1 and 2 in NOTES.md. So too for the frames that used 0 or 1.0, and for the nearest values.
-- Of any `TimelinePlan`, that frame 0 is the start, that each cue lands without turning back, and that an entry changes only during a cue that lists it.
-- When a fade is refused, when `check` refuses a timeline, and with which reason.
+- Every plan starts at its start, lands without turning back or overshooting, and changes an entry only during a fade that lists it. Those are rules 1 and 2 in NOTES.md.
+- A single fade has the colors that [Levels](#levels) describes.
+- A single fade is refused, and `check` refuses a timeline, just as the tables say.
 
-The claims of `Timeline.plan` itself are set aside, since some are about cues' curves, which could be any that an importer has. They're still proved here, and your release proves them again for your curves if it relies on them. The claims in proved.stet are set aside too, such as how often a single fade's curve is asked, that planning ends, and that a cue matches its single fade.
+The claims of `Timeline.plan` itself are set aside, since some are about cues' curves, which could be any that an importer has. Your release proves them again for your curves if it relies on them. The claims that proved.stet lists are set aside too, such as how often a single fade's curve is asked, that planning ends, and that a cue matches its single fade. All of them are still proved here.
 
-These are only tested:
-- That the largest plans can be made, in a built program. Their memory was measured by hand.
-- That a list of all 256 levels gives the same colors as none, and that repeated levels add no work to each frame.
-- That a `Text` or a `Str` doesn't compile as levels.
-- That programs written before there were levels still compile, and that three whose proofs rely on a `Plan` are still released.
-- A timeline's speed, with levels and without, including that repeated entries and cues with none add no work to each frame. The memory that checking one takes was measured by hand.
-- The four curves' shapes, and that they never turn back, at every progress.
-- How a color, a `Problem`, a `TimelineProblem` and a `BadFullBrightness` are printed.
-- What the previews show, by reading them back for generated plans and for a palette of 256, and that the listing prints no two numbers alike.
-- That a game with `must not panic` is released, whichever of the package's functions it calls. A curve of its own that may panic still stops that.
-- That publishing warns of nothing, and that a game which trusts the result can assume rules 1 and 2 for a single fade. That's slow/publish.sh, which is run by hand.
-- The examples above, the demo, and that `stet add` reports nothing unproved.
-
-One thing is checked as your program runs: passing `Color.rgb` a number outside 0 to 0xffffff, or passing a `Fraction` outside 0 to `one`, panics in your code.
+### Changing the package
+NOTES.md has the rules that must always hold, and the top of proved.stet is a guide to the proofs. `stet prove --list-claims` lists every claim, including smaller ones that this page leaves out. If you change a claim, run slow/publish.sh by hand, to test that publishing still warns of nothing.
